@@ -1,0 +1,96 @@
+// Reads lengths and angles in any of the instrument's units, without rounding.
+
+import math { tau }
+import ./words { Block, Index }
+
+pub type Metres = Decimal(9)
+
+// This is far beyond any map grid, and leaves room to add several lengths up.
+pub type Length = Metres where -1_000_000_000 <= it <= 1_000_000_000
+
+// The last digit of every angle unit is a whole number of these steps.
+pub const full_turn = 25_920_000_000
+pub type Angle = Int where 0 <= it <= full_turn
+
+pub fn radians(angle: Angle) -> F64 { F64(angle) / F64(full_turn) * tau }
+
+// `digit` is how a word names the unit by itself.
+pub table LengthUnit | keyword: Str | digit: u8 {
+  metres             | "M"          | '0'
+  feet               | "FT"         | '1'
+}
+
+pub table AngleUnit | keyword: Str | digit: u8 {
+  gon               | "GON"        | '2'
+  degrees           | "DEG"        | '3'
+  sexagesimal       | "DMS"        | '4'
+  mil               | "MIL"        | '5'
+}
+
+// The units of the words that don't name their own.
+pub data Units { length: LengthUnit, angle: AngleUnit }
+
+pub table Fault | message: LogLine {
+  no_unit       | "has no unit, and no UNITS message came before it"
+  not_a_length  | "doesn't have a unit of length"
+  not_an_angle  | "doesn't have a unit of angle"
+  out_of_range  | "is out of range"
+}
+
+pub data ValueError { index: Index, fault: Fault }
+
+pub ValueError is Shown {
+  fn text(self) -> LogLine { "word {@index} {@fault.message}" }
+}
+
+table nanometres_per_count(unit: u8) -> Int? {
+  '0'  => 1_000_000  // 0.001 m
+  '1'  => 304_800    // 0.001 ft
+  '6'  => 100_000    // 0.0001 m
+  '7'  => 30_480     // 0.0001 ft
+  '8'  => 10_000     // 0.00001 m
+  else => none
+}
+
+table counts_per_turn(unit: AngleUnit) -> Int {
+  :gon         => 400 * 100_000
+  :degrees     => 360 * 100_000
+  :sexagesimal => 360 * 60 * 60 * 10
+  :mil         => 6400 * 10_000
+}
+
+fn unit_digit(block: Block, index: Index, in_force: u8?) -> u8 {
+  own = block.word(index).unit
+  if own != '.' { return own }
+  in_force else fail ValueError { index, fault: :no_unit }
+}
+
+pub fn read_length(block: Block, index: Index, units: Units?) -> Length {
+  digit = unit_digit(block, index, units?.length.digit)
+  scale = nanometres_per_count(digit) else fail ValueError { index, fault: :not_a_length }
+  out_of_range = ValueError { index, fault: :out_of_range }
+  nanometres = block.integer(index).checked_mul(scale) else fail out_of_range
+  Length.of(Metres.units(nanometres)) else fail out_of_range
+}
+
+// Reads the digits DDDMMSSs.
+fn tenths_of_seconds(digits: Int) -> Int? {
+  minutes = digits / 1000 % 100
+  tenths = digits % 1000
+  if minutes >= 60 or tenths >= 600 { return none }
+  (digits / 100_000 * 60 + minutes) * 600 + tenths
+}
+
+pub fn read_angle(block: Block, index: Index, units: Units?) -> Angle {
+  digit = unit_digit(block, index, units?.angle.digit)
+  unit = AngleUnit.all.first_where(known => known.digit == digit)
+    else fail ValueError { index, fault: :not_an_angle }
+
+  out_of_range = ValueError { index, fault: :out_of_range }
+  var count = block.integer(index)
+  if unit is :sexagesimal { count = tenths_of_seconds(count) else fail out_of_range }
+  if not 0 <= count <= counts_per_turn(unit) { fail out_of_range }
+  count * (full_turn / counts_per_turn(unit))
+}
+
+claim every unit: AngleUnit { full_turn % counts_per_turn(unit) == 0 }
