@@ -1,0 +1,165 @@
+// Works out what a line's words tell us.
+
+import system
+import ./units { Angle, AngleUnit, Length, LengthUnit, Units, read_angle, read_length }
+import ./words { Block, Index }
+
+const point_word = 11
+const circle_word = 21
+const zenith_word = 22
+const distance_word = 31
+const code_word = 41
+const first_argument_word = 42
+const second_argument_word = 43
+const bearing_word = 44
+const east_word = 81
+const north_word = 82
+const station_east_word = 84
+const station_north_word = 85
+const station_height_word = 86
+const pole_word = 87
+const instrument_height_word = 88
+
+pub data Station { east: Length, north: Length, height: Length?, instrument_height: Length? }
+
+// What the horizontal circle read while the instrument looked in a known direction.
+pub data Reference { circle: Angle, target: Target }
+pub type Target = bearing(Angle) | mark(east: Length, north: Length)
+
+// The distance is along the line of sight, and is 0 if the instrument didn't measure it.
+pub data Reading { circle: Angle, zenith: Angle, distance: Length }
+
+pub type Message =
+  | units(Units)
+  | station(Station)
+  | reference(Reference)
+  | pole(Length)
+  | shot(point: Text, reading: Reading, pole: Length?)
+
+pub type MessageError =
+  | unknown_start
+  | unknown_code(Text)
+  | unknown_unit(Text)
+  | stray_word(Index)
+  | negative(Index)
+
+pub MessageError is Shown {
+  fn text(self) -> LogLine {
+    match self {
+      :unknown_start => "a message begins with word 11 or word 41"
+      :unknown_code(code) => "there's no code {system.unquoted_line(code)}"
+      :unknown_unit(unit) => "{system.unquoted_line(unit)} isn't a unit that can go there"
+      :stray_word(index) => "word {index} doesn't belong in this message"
+      :negative(index) => "word {index} can't be negative"
+    }
+  }
+}
+
+// Words that any message may carry, and that change no coordinate.
+table is_informational(index: Index) -> Bool {
+  12..=19 => true  // serial number, date and time
+  51..=59 => true  // constants that the instrument has already applied
+  71..=79 => true  // remarks
+  else    => false
+}
+
+// A shot may carry the instrument's own results. They know nothing of later messages, so we don't
+// use them.
+const derived_words: List<Index> = [32, 33, 81, 82, 83]
+
+// Refuses any other word, since it may be a pole height or the like with a damaged index.
+fn allow_only(block: Block, allowed: [Index]) {
+  for word in block.words[1..] {
+    if not allowed.has(word.index) and not is_informational(word.index) {
+      fail MessageError.stray_word(word.index)
+    }
+  }
+}
+
+fn read_name(block: Block, index: Index) -> Text {
+  word = block.word(index)
+  if word.is_negative { fail MessageError.negative(index) }
+  word.value
+}
+
+fn read_optional_length(block: Block, index: Index, in_force: Units?) -> Length? {
+  if block.has(index) { read_length(block, index, in_force) } else { none }
+}
+
+fn read_units(block: Block) -> Units {
+  allow_only(block, [first_argument_word, second_argument_word])
+  length_name = block.keyword(first_argument_word)
+  angle_name = block.keyword(second_argument_word)
+  length = LengthUnit.all.first_where(unit => unit.keyword == length_name)
+    else fail MessageError.unknown_unit(length_name)
+  angle = AngleUnit.all.first_where(unit => unit.keyword == angle_name)
+    else fail MessageError.unknown_unit(angle_name)
+  Units { length, angle }
+}
+
+fn read_station(block: Block, in_force: Units?) -> Station {
+  allow_only(block, [
+    station_east_word,
+    station_north_word,
+    station_height_word,
+    instrument_height_word,
+  ])
+  Station {
+    east: read_length(block, station_east_word, in_force),
+    north: read_length(block, station_north_word, in_force),
+    height: read_optional_length(block, station_height_word, in_force),
+    instrument_height: read_optional_length(block, instrument_height_word, in_force),
+  }
+}
+
+fn target_words(block: Block) -> List<Index> {
+  if block.has(bearing_word) { [bearing_word] } else { [east_word, north_word] }
+}
+
+fn read_reference(block: Block, in_force: Units?) -> Reference {
+  target: Target = if block.has(east_word) or block.has(north_word) {
+    :mark(read_length(block, east_word, in_force), read_length(block, north_word, in_force))
+  } else {
+    :bearing(read_angle(block, bearing_word, in_force))
+  }
+
+  Reference { circle: read_angle(block, circle_word, in_force), target }
+}
+
+fn read_shot(block: Block, in_force: Units?) -> Message {
+  allow_only(block, derived_words + [circle_word, zenith_word, distance_word, pole_word])
+  reading = Reading {
+    circle: read_angle(block, circle_word, in_force),
+    zenith: read_angle(block, zenith_word, in_force),
+    distance: read_length(block, distance_word, in_force),
+  }
+
+  if reading.distance < 0 { fail MessageError.negative(distance_word) }
+  :shot(read_name(block, point_word), reading, read_optional_length(block, pole_word, in_force))
+}
+
+fn read_code(block: Block, in_force: Units?) -> Message {
+  match block.keyword(code_word) {
+    "UNITS" => :units(read_units(block))
+    "REF" => {
+      allow_only(block, target_words(block) + [circle_word])
+      :reference(read_reference(block, in_force))
+    }
+    "POLE" => {
+      allow_only(block, [pole_word])
+      :pole(read_length(block, pole_word, in_force))
+    }
+    else => fail MessageError.unknown_code(block.word(code_word).value)
+  }
+}
+
+pub fn read_message(block: Block, in_force: Units?) -> Message {
+  first = block.words[0].index
+  if first == code_word { return read_code(block, in_force) }
+  if first != point_word { fail MessageError.unknown_start }
+  if block.has(station_east_word) or block.has(station_north_word) {
+    return :station(read_station(block, in_force))
+  }
+
+  read_shot(block, in_force)
+}
