@@ -1,0 +1,38 @@
+// Writes streams for the tests, in whole metres and gon. A message's number is left as NNNN, and
+// `stream` fills in its line number.
+
+import ./survey { Survey }
+
+pub fn metres(index: Int, count: Int) -> Text {
+  "{index}...0{if count < 0 { "-" } else { "+" }}{(count.abs() * 1000).zero_pad(8)}"
+}
+
+pub fn gon(index: Int, count: Int) -> Text { "{index}...2+{(count * 100_000).zero_pad(8)}" }
+
+// The station is 50 m up, and the instrument is 2 m above that.
+pub fn station(east: Int, north: Int) -> Text {
+  "11NNNN+S {metres(84, east)} {metres(85, north)} {metres(86, 50)} {metres(88, 2)}"
+}
+
+pub fn reference(bearing: Int) -> Text { "41NNNN+REF {gon(21, 0)} {gon(44, bearing)}" }
+pub fn pole(height: Int) -> Text { "41NNNN+POLE {metres(87, height)}" }
+
+pub fn shot(point: Str, circle: Int = 0, distance: Int = 10, zenith: Int = 100) -> Text {
+  "11NNNN+{point} {gon(21, circle)} {gon(22, zenith)} {metres(31, distance)}"
+}
+
+pub fn stream(messages: [Text]) -> Text {
+  var text = ""
+  for at, message in messages {
+    text.add("{message.replace("NNNN", (at + 1).zero_pad(4))}\n")
+  }
+
+  text
+}
+
+pub fn surveyed(messages: [Text]) -> Survey {
+  var job = Survey.new()
+  text = stream(messages)
+  for at, line in text.lines() { job.read_line(at + 1, line) }
+  job
+}
