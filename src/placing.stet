@@ -1,0 +1,61 @@
+// Turns one shot into coordinates. Bearings run clockwise from north, and zenith angles down from
+// straight up.
+
+import ./messages { Station, Target }
+import ./survey { Shot }
+import ./units { Length, Metres, radians }
+
+// Metres, to the millimetre.
+pub type Coordinate = Decimal(3)
+
+pub data Position { east: Coordinate, north: Coordinate, height: Coordinate? }
+
+pub table Lack | message: Str {
+  station      | "no station came before it"
+  reference    | "no reference direction was recorded at its station"
+  distance     | "its distance wasn't measured"
+}
+
+pub type Placement = placed(Position) | unplaced(Lack)
+
+fn bearing_to(target: Target, station: Station) -> F64 {
+  match target {
+    :bearing(angle) => radians(angle)
+    :mark(east, north) => F64(east - station.east).atan2(F64(north - station.north))
+  }
+}
+
+// Only the offset is a float, so a large grid coordinate costs no precision.
+fn coordinate(origin: Metres, offset: F64) -> Coordinate {
+  step = Metres.from_float(offset, :half_even) else panic("an offset is no longer than its shot")
+  Coordinate.from_decimal(origin + step, :half_even) else panic("fewer places always fit")
+}
+
+fn ground_height(station: Station, pole: Length?, rise: F64) -> Coordinate? {
+  coordinate((try station.height) + (try station.instrument_height) - (try pole), rise)
+}
+
+pub fn place(shot: Shot) -> Placement {
+  claim (result is :placed(_))
+    == (shot.settings.station is not none
+      and shot.settings.reference is not none
+      and shot.reading.distance != 0)
+
+  station = shot.settings.station?.value else return :unplaced(:station)
+  reference = shot.settings.reference?.value else return :unplaced(:reference)
+  reading = shot.reading
+  if reading.distance == 0 { return :unplaced(:distance) }
+
+  bearing =
+    bearing_to(reference.target, station) + radians(reading.circle) - radians(reference.circle)
+
+  // With the telescope turned over, this is negative and the circle reads half a turn further on.
+  // The two cancel.
+  level_distance = F64(reading.distance) * radians(reading.zenith).sin()
+  rise = F64(reading.distance) * radians(reading.zenith).cos()
+  :placed(Position {
+    east: coordinate(station.east, level_distance * bearing.sin()),
+    north: coordinate(station.north, level_distance * bearing.cos()),
+    height: ground_height(station, shot.settings.pole?.value, rise),
+  })
+}
