@@ -18,6 +18,10 @@ pub table Lack | message: Str {
 
 pub type Placement = placed(Position) | unplaced(Lack)
 
+pub fn Placement.position(self) -> Position? {
+  if self is :placed(position) { position } else { none }
+}
+
 fn bearing_to(target: Target, station: Station) -> F64 {
   match target {
     :bearing(angle) => radians(angle)

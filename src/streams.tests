@@ -1,6 +1,7 @@
 // Writes streams for the tests, in whole metres and gon. A message's number is left as NNNN, and
 // `stream` fills in its line number.
 
+import csv
 import ./survey { Survey }
 
 pub fn metres(index: Int, count: Int) -> Text {
@@ -35,4 +36,14 @@ pub fn surveyed(messages: [Text]) -> Survey {
   text = stream(messages)
   for at, line in text.lines() { job.read_line(at + 1, line) }
   job
+}
+
+// Gives the named cells of each row of a table, joined by |.
+pub fn columns(text: Str, names: Str) -> List<Text> {
+  var reader = csv.named_reader(text, ','), rows = List<Text>()
+  while reader.next() {
+    rows.push(names.words().map(name => reader.get(name) else panic("no such column")).join("|"))
+  }
+
+  rows
 }

@@ -1,0 +1,68 @@
+import server/scenarios { CommandResult, run_command, write_file }
+import ./streams { pole, reference, shot, station, stream }
+
+const header =
+  "point,east,north,height,status,line,units_line,station_line,reference_line,pole_line,message\n"
+
+fn with_tool(scene: fn()) { scenarios.run(main, autostart: false, scene) }
+fn decode(messages: [Text]) -> CommandResult { run_command("-", input: stream(messages)) }
+
+test "a corner comes with its source messages, however the lines end" with scenarios {
+  ending = each("\n", "\r\n", "\r")
+  with_tool(() => {
+    text = stream([
+      "41NNNN+UNITS 42....+M 43....+GON",
+      station(100, 200),
+      reference(100),
+      pole(3),
+      shot("007"),
+    ])
+    write_file("day.gsi", text.replace("\n", ending))
+    message = "110005+007 21...2+00000000 22...2+10000000 31...0+00010000"
+    expect run_command("day.gsi")
+      == CommandResult { stdout: "{header}007,110.000,200.000,49.000,placed,5,1,2,3,4,{message}\n" }
+  })
+}
+
+test "an unplaced shot has a row with no coordinates, and a warning" with scenarios {
+  with_tool(() => {
+    run = decode([station(0, 0), reference(0), pole(2), station(5, 5), shot("1")])
+    expect streams.columns(run.stdout, "point east north height status") == ["1||||unplaced"]
+    expect run.stderr
+      == "line 5: point 1 is unplaced: no reference direction was recorded at its station\n"
+    expect run.exit_code == 1
+  })
+}
+
+test "point numbers keep their exact text" with scenarios {
+  with_tool(() => {
+    points: List<Text> = ["7", "07", "00000007", "7a", "7A", "7.0", "1E5", "0", "a,\"b", "=1+1"]
+    run = decode([station(0, 0), reference(0)] + points.map(point => shot(point)))
+    expect streams.columns(run.stdout, "point") == points
+    expect run.exit_code == 0
+  })
+}
+
+test "damaged messages are all listed, and no table is written" with scenarios {
+  with_tool(() => {
+    damaged_move = station(5, 5).replace("84...0+0", "84...0+")
+    expect decode([station(0, 0), reference(0), damaged_move, shot("1"), "41NNNN+RFE"])
+      == CommandResult {
+        exit_code: 2,
+        stderr: """
+          line 3: word 84 should have 8 digits
+          line 5: there's no code RFE
+          survey: nothing was written. Mend each line above, or put # before it to leave it out
+
+          """,
+      }
+  })
+}
+
+test "a missing or empty stream is refused" with scenarios {
+  with_tool(() => {
+    expect decode([]) == CommandResult { exit_code: 2, stderr: "survey: the stream has no shots\n" }
+    expect run_command("absent.gsi").exit_code == 2
+    expect run_command("").exit_code == 2
+  })
+}

@@ -1,0 +1,56 @@
+// Writes the table of corners as CSV.
+
+import csv
+import ./corners { Corner }
+import ./placing { Placement }
+
+type Column =
+  | point
+  | east
+  | north
+  | height
+  | status
+  | line
+  | units_line
+  | station_line
+  | reference_line
+  | pole_line
+  | message
+
+table status(placement: Placement) -> Str {
+  :placed(_)   => "placed"
+  :unplaced(_) => "unplaced"
+}
+
+fn or_blank<T: Shown>(value: T?) -> Text {
+  if value is some(known) { "{known}" } else { "" }
+}
+
+fn cell(corner: Corner, column: Column) -> Text {
+  shot = corner.shot
+  position = corner.placement.position()
+  match column {
+    :point => shot.point.value
+    :east => or_blank(position?.east)
+    :north => or_blank(position?.north)
+    :height => or_blank(position?.height)
+    :status => status(corner.placement)
+    :line => "{shot.source.line}"
+    :units_line => or_blank(shot.settings.units?.line)
+    :station_line => or_blank(shot.settings.station?.line)
+    :reference_line => or_blank(shot.settings.reference?.line)
+    :pole_line => or_blank(shot.settings.pole?.line)
+    :message => shot.source.text
+  }
+}
+
+// Cells aren't escaped for spreadsheets, since that would change a point number such as 007.
+pub fn corner_table(found: [Corner]) -> Text {
+  var text = ""
+  csv.add_exact_row(edit text, Column.all.map(column => Text(column.name)), ',', :lf)
+  for corner in found {
+    csv.add_exact_row(edit text, Column.all.map(column => cell(corner, column)), ',', :lf)
+  }
+
+  text
+}
