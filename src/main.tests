@@ -1,8 +1,7 @@
 import server/scenarios { CommandResult, run_command, write_file }
-import ./streams { pole, reference, shot, station, stream }
+import ./streams { correction, metres, pole, reference, shot, station, stream }
 
-const header =
-  "point,east,north,height,status,line,units_line,station_line,reference_line,pole_line,message\n"
+const header = "point,east,north,height,status,line,units_line,station_line,reference_line,pole_line,correction_lines,message\n"
 
 fn with_tool(scene: fn()) { scenarios.run(main, autostart: false, scene) }
 fn decode(messages: [Text]) -> CommandResult { run_command("-", input: stream(messages)) }
@@ -19,8 +18,9 @@ test "a corner comes with its source messages, however the lines end" with scena
     ])
     write_file("day.gsi", text.replace("\n", ending))
     message = "110005+007 21...2+00000000 22...2+10000000 31...0+00010000"
-    expect run_command("day.gsi")
-      == CommandResult { stdout: "{header}007,110.000,200.000,49.000,placed,5,1,2,3,4,{message}\n" }
+    expect run_command("day.gsi") == CommandResult {
+      stdout: "{header}007,110.000,200.000,49.000,placed,5,1,2,3,4,,{message}\n",
+    }
   })
 }
 
@@ -64,5 +64,23 @@ test "a missing or empty stream is refused" with scenarios {
     expect decode([]) == CommandResult { exit_code: 2, stderr: "survey: the stream has no shots\n" }
     expect run_command("absent.gsi").exit_code == 2
     expect run_command("").exit_code == 2
+  })
+}
+
+test "a corrected or void shot names its corrections" with scenarios {
+  with_tool(() => {
+    run = decode([
+      station(0, 0),
+      reference(0),
+      pole(2),
+      shot("1"),
+      shot("2"),
+      shot("3"),
+      correction("FIXPOLE", 5, 6, metres(87, 3)),
+      correction("VOID", 6),
+    ])
+    expect streams.columns(run.stdout, "point height status correction_lines")
+      == ["1|50.000|placed|", "2|49.000|placed|7", "3||void|7 8"]
+    expect run.exit_code == 0
   })
 }

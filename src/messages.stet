@@ -2,7 +2,7 @@
 
 import system
 import ./units { Angle, AngleUnit, Length, LengthUnit, Units, read_angle, read_length }
-import ./words { Block, Index }
+import ./words { Block, Index, MessageNumber }
 
 const point_word = 11
 const circle_word = 21
@@ -29,12 +29,18 @@ pub type Target = bearing(Angle) | mark(east: Length, north: Length)
 // The distance is along the line of sight, and is 0 if the instrument didn't measure it.
 pub data Reading { circle: Angle, zenith: Angle, distance: Length }
 
+pub type Change = pole(Length) | reference(Reference) | rename(Text) | void
+
+// Covers the shots from one message number to another, with both ends.
+pub data Correction { first: MessageNumber, last: MessageNumber, change: Change }
+
 pub type Message =
   | units(Units)
   | station(Station)
   | reference(Reference)
   | pole(Length)
   | shot(point: Text, reading: Reading, pole: Length?)
+  | correction(Correction)
 
 pub type MessageError =
   | unknown_start
@@ -42,6 +48,7 @@ pub type MessageError =
   | unknown_unit(Text)
   | stray_word(Index)
   | negative(Index)
+  | not_a_message_number(Index)
 
 pub MessageError is Shown {
   fn text(self) -> LogLine {
@@ -51,6 +58,7 @@ pub MessageError is Shown {
       :unknown_unit(unit) => "{system.unquoted_line(unit)} isn't a unit that can go there"
       :stray_word(index) => "word {index} doesn't belong in this message"
       :negative(index) => "word {index} can't be negative"
+      :not_a_message_number(index) => "word {index} should be a message number, from 0 to 9999"
     }
   }
 }
@@ -138,6 +146,23 @@ fn read_shot(block: Block, in_force: Units?) -> Message {
   :shot(read_name(block, point_word), reading, read_optional_length(block, pole_word, in_force))
 }
 
+fn read_message_number(block: Block, index: Index) -> MessageNumber {
+  MessageNumber.of(block.integer(index)) else fail MessageError.not_a_message_number(index)
+}
+
+const span_words: List<Index> = [first_argument_word, second_argument_word]
+
+fn read_correction(block: Block, change: Change) -> Message {
+  first = read_message_number(block, first_argument_word)
+  last = if block.has(second_argument_word) {
+    read_message_number(block, second_argument_word)
+  } else {
+    first
+  }
+
+  :correction(Correction { first, last, change })
+}
+
 fn read_code(block: Block, in_force: Units?) -> Message {
   match block.keyword(code_word) {
     "UNITS" => :units(read_units(block))
@@ -148,6 +173,22 @@ fn read_code(block: Block, in_force: Units?) -> Message {
     "POLE" => {
       allow_only(block, [pole_word])
       :pole(read_length(block, pole_word, in_force))
+    }
+    "FIXPOLE" => {
+      allow_only(block, span_words + [pole_word])
+      read_correction(block, :pole(read_length(block, pole_word, in_force)))
+    }
+    "FIXREF" => {
+      allow_only(block, span_words + target_words(block) + [circle_word])
+      read_correction(block, :reference(read_reference(block, in_force)))
+    }
+    "RENAME" => {
+      allow_only(block, [first_argument_word, point_word])
+      read_correction(block, :rename(read_name(block, point_word)))
+    }
+    "VOID" => {
+      allow_only(block, span_words)
+      read_correction(block, :void)
     }
     else => fail MessageError.unknown_code(block.word(code_word).value)
   }

@@ -16,7 +16,7 @@ pub table Lack | message: Str {
   distance     | "its distance wasn't measured"
 }
 
-pub type Placement = placed(Position) | unplaced(Lack)
+pub type Placement = placed(Position) | unplaced(Lack) | void
 
 pub fn Placement.position(self) -> Position? {
   if self is :placed(position) { position } else { none }
@@ -43,8 +43,10 @@ pub fn place(shot: Shot) -> Placement {
   claim (result is :placed(_))
     == (shot.settings.station is not none
       and shot.settings.reference is not none
-      and shot.reading.distance != 0)
+      and shot.reading.distance != 0
+      and not shot.is_void)
 
+  if shot.is_void { return :void }
   station = shot.settings.station?.value else return :unplaced(:station)
   reference = shot.settings.reference?.value else return :unplaced(:reference)
   reading = shot.reading

@@ -15,11 +15,13 @@ type Column =
   | station_line
   | reference_line
   | pole_line
+  | correction_lines
   | message
 
 table status(placement: Placement) -> Str {
   :placed(_)   => "placed"
   :unplaced(_) => "unplaced"
+  :void        => "void"
 }
 
 fn or_blank<T: Shown>(value: T?) -> Text {
@@ -40,6 +42,7 @@ fn cell(corner: Corner, column: Column) -> Text {
     :station_line => or_blank(shot.settings.station?.line)
     :reference_line => or_blank(shot.settings.reference?.line)
     :pole_line => or_blank(shot.settings.pole?.line)
+    :correction_lines => shot.correction_lines.map(line => "{line}").join(" ")
     :message => shot.source.text
   }
 }

@@ -22,11 +22,16 @@ pub fn shot(point: Str, circle: Int = 0, distance: Int = 10, zenith: Int = 100) 
   "11NNNN+{point} {gon(21, circle)} {gon(22, zenith)} {metres(31, distance)}"
 }
 
+pub fn correction(code: Str, first: Int, last: Int? = none, rest: Str = "") -> Text {
+  end = if last is some(number) { " 43....+{number.zero_pad(8)}" } else { "" }
+  "41NNNN+{code} 42....+{first.zero_pad(8)}{end} {rest}"
+}
+
+pub fn numbered(number: Int, message: Str) -> Text { message.replace("NNNN", number.zero_pad(4)) }
+
 pub fn stream(messages: [Text]) -> Text {
   var text = ""
-  for at, message in messages {
-    text.add("{message.replace("NNNN", (at + 1).zero_pad(4))}\n")
-  }
+  for at, message in messages { text.add("{numbered(at + 1, message)}\n") }
 
   text
 }

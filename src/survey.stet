@@ -1,9 +1,9 @@
 // Follows the stream, and keeps each shot with the settings that were in force for it. Coordinates
 // are worked out afterwards, since a later message can still change a shot's settings.
 
-import ./messages { Message, Reading, Reference, Station }
+import ./messages { Change, Correction, Message, Reading, Reference, Station }
 import ./units { Length, Units }
-import ./words { MessageNumber }
+import ./words { MessageNumber, message_numbers }
 
 // A value, and the line of the message that gave it.
 pub data Sourced<T> { value: T, line: Size }
@@ -23,7 +23,15 @@ spec fn has_no_stale_direction(settings: Settings) -> Bool {
 }
 
 pub data Source { line: Size, number: MessageNumber, text: Text }
-pub data Shot { source: Source, point: Sourced<Text>, reading: Reading, settings: Settings }
+
+pub data Shot {
+  source: Source,
+  point: Sourced<Text>,
+  reading: Reading,
+  settings: Settings,
+  is_void: Bool = false,
+  correction_lines: List<Size> = [],
+}
 
 pub type Survey {
   pub readonly settings: Settings = Settings {},
@@ -38,13 +46,25 @@ pub type Survey {
   claim every i in 0..@setup_start { @shots[i].settings.setup() < @settings.setup() }
   claim every i in @setup_start..@shots.size { @shots[i].settings.setup() == @settings.setup() }
 
-pub table Refusal | message: LogLine {
-  no_station      | "a reference direction needs a station"
-  mark_at_station | "the reference mark is at the station, so it gives no direction"
-}
+pub type Refusal =
+  | no_station
+  | mark_at_station
+  | no_such_shot(MessageNumber)
+  | sent_twice(MessageNumber)
+  | backwards
+  | spans_a_move
 
 pub Refusal is Shown {
-  fn text(self) -> LogLine { @message }
+  fn text(self) -> LogLine {
+    match self {
+      :no_station => "a reference direction needs a station"
+      :mark_at_station => "the reference mark is at the station, so it gives no direction"
+      :no_such_shot(number) => "counting back from this message's number, {number} isn't a shot"
+      :sent_twice(number) => "two shots in a row have the message number {number}"
+      :backwards => "the correction's first shot comes after its last"
+      :spans_a_move => "one direction can't cover shots from before and after a move"
+    }
+  }
 }
 
 pub fn Survey.new() -> Survey { Survey {} }
@@ -97,13 +117,87 @@ fn Survey.record(edit self, source: Source, point: Str, reading: Reading) {
   })
 }
 
+// Message numbers start again after 9999, and in a new job. So this counts back only as far as the
+// wanted number, or a shot that's missing would be mistaken for one from an earlier round.
+fn find_shot(shots: [Shot], from: MessageNumber, wanted: MessageNumber) -> Size {
+  claim if succeeds { is_latest(shots, result, wanted) }
+
+  var later = from, left = (from - wanted).floor_mod(message_numbers)
+  for at in reverse 0..shots.size {
+    number = shots[at].source.number
+    left -= (later - number).floor_mod(message_numbers)
+    if left < 0 { break }
+    if number == wanted {
+      if at > 0 and shots[at - 1].source.number == wanted { fail Refusal.sent_twice(wanted) }
+      return at
+    }
+
+    later = number
+  }
+
+  fail Refusal.no_such_shot(wanted)
+}
+
+spec fn is_latest(shots: [Shot], at: Int, number: Int) -> Bool {
+  0 <= at < shots.size
+    and shots[at].source.number == number
+    and every i in at + 1..shots.size { shots[i].source.number != number }
+}
+
+fn Shot.correct(edit self, line: Size, change: Change) {
+  @correction_lines.push(line)
+  match change {
+    :pole(value) => @settings.pole = Sourced { value, line }
+    :reference(value) => @settings.reference = Sourced { value, line }
+    :rename(value) => @point = Sourced { value, line }
+    :void => @is_void = true
+  }
+}
+
+fn Survey.correct(edit self, source: Source, correction: Correction) {
+  require source.line > @settings.setup()
+
+  // Neither the shots outside the two that it names nor those still to come are affected.
+  claim @settings == old @settings and @shots.size == old @shots.size
+  claim if fails { @shots == old @shots }
+  claim every end in 0..@shots.size {
+    if is_latest(old @shots, end, correction.first) {
+      every i in 0..end { @shots[i] == (old @shots)[i] }
+    }
+  }
+
+  claim every end in 0..@shots.size {
+    if is_latest(old @shots, end, correction.last) {
+      every i in end + 1..@shots.size { @shots[i] == (old @shots)[i] }
+    }
+  }
+
+  claim if succeeds {
+    (old @shots).any(shot => shot.source.number == correction.first)
+      and (old @shots).any(shot => shot.source.number == correction.last)
+  }
+
+  first = find_shot(@shots, source.number, correction.first)
+  last = find_shot(@shots, source.number, correction.last)
+  if first > last { fail Refusal.backwards }
+  if correction.change is :reference(reference) {
+    settings = @shots[first].settings
+    if settings.setup() != @shots[last].settings.setup() { fail Refusal.spans_a_move }
+    check_reference(reference, settings.station?.value)
+  }
+
+  for i in first..last + 1 { @shots[i].correct(source.line, correction.change) }
+}
+
 fn Survey.apply(edit self, source: Source, message: Message) {
   require source.line > @settings.setup()
 
-  // A shot that has its direction is left alone by every later setting and shot.
+  // A shot that has its direction is changed by nothing but a correction.
   claim @shots.size >= old @shots.size
   claim every i, before in old @shots {
-    if before.settings.reference is not none { @shots[i] == before }
+    if before.settings.reference is not none and message is not :correction(_) {
+      @shots[i] == before
+    }
   }
 
   line = source.line
@@ -112,6 +206,7 @@ fn Survey.apply(edit self, source: Source, message: Message) {
     :station(value) => @move_to(Sourced { value, line })
     :reference(value) => @orient(Sourced { value, line })
     :pole(value) => @settings.pole = Sourced { value, line }
+    :correction(correction) => @correct(source, correction)
     :shot(point, reading, pole) => {
       if pole is some(value) { @settings.pole = Sourced { value, line } }
       @record(source, point, reading)

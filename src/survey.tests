@@ -1,4 +1,4 @@
-import ./streams { gon, metres, pole, reference, shot, station, surveyed }
+import ./streams { correction, gon, metres, numbered, pole, reference, shot, station, surveyed }
 
 // Gives 0 for a shot that has none.
 fn Survey.reference_lines(self) -> List<Int> { @shots.map(s => s.settings.reference?.line else 0) }
@@ -53,4 +53,69 @@ test "a reference has to give a direction" {
 
 test "blank lines and comments count as lines, and say nothing" {
   expect surveyed(["", "# día 2", shot("1")]).shots.map(s => s.source.line) == [3]
+}
+
+test "a pole correction covers both its ends, and leaves the pole in force alone" {
+  before: List<Text> = [pole(2), shot("A"), shot("B"), pole(3), shot("C"), shot("D")]
+  job = surveyed(before + [correction("FIXPOLE", 3, 5, metres(87, 1)), shot("E")])
+  expect job.pole_lines() == [1, 7, 7, 4, 4]
+}
+
+test "where two corrections overlap, the later one holds and both are listed" {
+  job = surveyed([
+    shot("A"),
+    shot("B"),
+    shot("C"),
+    correction("FIXPOLE", 1, 2, metres(87, 1)),
+    correction("FIXPOLE", 2, 3, metres(87, 2)),
+  ])
+  expect job.pole_lines() == [4, 5, 5]
+  expect job.shots[1].correction_lines == [4, 5]
+}
+
+test "a correction can supply the direction that was forgotten at an earlier station" {
+  direction = "{gon(21, 0)} {gon(44, 100)}"
+  before: List<Text> = [shot("A"), station(0, 0), shot("B"), shot("C"), station(5, 5), shot("D")]
+  expect surveyed(before + [correction("FIXREF", 3, 3, direction)]).reference_lines()
+    == [0, 7, 0, 0]
+  expect surveyed(before + [correction("FIXREF", 3, 6, direction)]) fails Refusal.spans_a_move
+  expect surveyed(before + [correction("FIXREF", 1, 1, direction)]) fails Refusal.no_station
+}
+
+test "a shot can be renamed or struck out" {
+  job = surveyed([
+    shot("7"),
+    shot("7"),
+    correction("RENAME", 1, rest: "11....+007"),
+    correction("VOID", 2),
+  ])
+  expect job.shots.map(s => "{s.point.value} {s.is_void}") == ["007 false", "7 true"]
+}
+
+test "a correction whose cover is in doubt is refused" {
+  before: List<Text> = [shot("A"), pole(2), shot("B")]
+  expect surveyed(before + [correction("VOID", 2)]) fails Refusal.no_such_shot(2)
+  expect surveyed(before + [correction("VOID", 1, 5), shot("C")]) fails Refusal.no_such_shot(5)
+  expect surveyed(before + [correction("VOID", 3, 1)]) fails Refusal.backwards
+  expect surveyed(
+    before + [numbered(3, shot("B")), correction("VOID", 3)]
+  ) fails Refusal.sent_twice(3)
+  expect surveyed(
+    before + [correction("VOID", 10_001)]
+  ) fails messages.MessageError.not_a_message_number(42)
+  expect surveyed(
+    before + [correction("RENAME", 1, 3, "11....+C")]
+  ) fails messages.MessageError.stray_word(43)
+}
+
+test "a correction reaches across the step from 9999 to 0" {
+  shots = [9998, 9999, 0, 1].map(number => numbered(number, shot("{number}")))
+  job = surveyed(shots + [numbered(2, correction("VOID", 9999, 0))])
+  expect job.shots.map(s => s.is_void) == [false, true, true, false]
+}
+
+test "a correction for today's shot never lands on yesterday's" {
+  two_days = [1, 2, 3, 1, 3].map(number => numbered(number, shot("{number}")))
+  expect surveyed(two_days + [correction("VOID", 1)]).shots.find_where(s => s.is_void) == 3
+  expect surveyed(two_days + [correction("VOID", 2)]) fails Refusal.no_such_shot(2)
 }
