@@ -1,7 +1,7 @@
 import server/scenarios { CommandResult, run_command, write_file }
 import ./streams { correction, metres, pole, reference, shot, station, stream }
 
-const header = "point,east,north,height,status,line,units_line,station_line,reference_line,pole_line,correction_lines,message\n"
+const header = "point,east,north,height,status,repeats_line,line,units_line,station_line,reference_line,pole_line,correction_lines,message\n"
 
 fn with_tool(scene: fn()) { scenarios.run(main, autostart: false, scene) }
 fn decode(messages: [Text]) -> CommandResult { run_command("-", input: stream(messages)) }
@@ -19,7 +19,7 @@ test "a corner comes with its source messages, however the lines end" with scena
     write_file("day.gsi", text.replace("\n", ending))
     message = "110005+007 21...2+00000000 22...2+10000000 31...0+00010000"
     expect run_command("day.gsi") == CommandResult {
-      stdout: "{header}007,110.000,200.000,49.000,placed,5,1,2,3,4,,{message}\n",
+      stdout: "{header}007,110.000,200.000,49.000,placed,,5,1,2,3,4,,{message}\n",
     }
   })
 }
@@ -82,5 +82,14 @@ test "a corrected or void shot names its corrections" with scenarios {
     expect streams.columns(run.stdout, "point height status correction_lines")
       == ["1|50.000|placed|", "2|49.000|placed|7", "3||void|7 8"]
     expect run.exit_code == 0
+  })
+}
+
+test "both shots with a repeated number are shown, with a warning" with scenarios {
+  with_tool(() => {
+    run = decode([station(0, 0), reference(0), shot("7", 100), shot("7", 300)])
+    expect streams.columns(run.stdout, "point east repeats_line") == ["7|10.000|", "7|-10.000|3"]
+    expect run.stderr == "line 4: point 7 repeats the number from line 3, which keeps it\n"
+    expect run.exit_code == 1
   })
 }

@@ -10,6 +10,7 @@ type Column =
   | north
   | height
   | status
+  | repeats_line
   | line
   | units_line
   | station_line
@@ -37,6 +38,7 @@ fn cell(corner: Corner, column: Column) -> Text {
     :north => or_blank(position?.north)
     :height => or_blank(position?.height)
     :status => status(corner.placement)
+    :repeats_line => or_blank(corner.repeats_line)
     :line => "{shot.source.line}"
     :units_line => or_blank(shot.settings.units?.line)
     :station_line => or_blank(shot.settings.station?.line)
