@@ -1,6 +1,7 @@
 import cli
 import io
 import ./corners
+import ./outlines
 import ./report
 import ./survey { Survey }
 
@@ -52,12 +53,15 @@ fn main() -> u8 {
     return io.report(exit_refused, "survey: the stream has no shots")
   }
 
-  // The warnings go first, so that they're seen even if the table's reader goes away.
   found = corners.from_shots(job.shots)
-  warnings = found.flat_map(corner => corner.warnings())
+  plots = outlines.follow(job.plot_markers, found)
+
+  // The warnings go first, so that they're seen even if the table's reader goes away.
+  var warnings = found.flat_map(corner => corner.warnings()) + plots.warnings
+  warnings.sort_by(warning => warning.line)
   for warning in warnings { io.print_error("line {warning.line}: {warning.text}") }
 
-  io.with_stdout(add => add(report.corner_table(found))) catch e {
+  io.with_stdout(add => add(report.corner_table(found, plots.members))) catch e {
     return io.report(exit_output_lost, "survey: the table is incomplete: {e}")
   }
 

@@ -1,7 +1,8 @@
 import server/scenarios { CommandResult, run_command, write_file }
-import ./streams { correction, metres, pole, reference, shot, station, stream }
+import ./streams { begin, close, correction, metres, pole, reference, shot, station, stream }
 
-const header = "point,east,north,height,status,repeats_line,line,units_line,station_line,reference_line,pole_line,correction_lines,message\n"
+const header = "point,east,north,height,status,plot,corner,outline,repeats_line,line,"
+  + "units_line,station_line,reference_line,pole_line,correction_lines,message\n"
 
 fn with_tool(scene: fn()) { scenarios.run(main, autostart: false, scene) }
 fn decode(messages: [Text]) -> CommandResult { run_command("-", input: stream(messages)) }
@@ -19,7 +20,7 @@ test "a corner comes with its source messages, however the lines end" with scena
     write_file("day.gsi", text.replace("\n", ending))
     message = "110005+007 21...2+00000000 22...2+10000000 31...0+00010000"
     expect run_command("day.gsi") == CommandResult {
-      stdout: "{header}007,110.000,200.000,49.000,placed,,5,1,2,3,4,,{message}\n",
+      stdout: "{header}007,110.000,200.000,49.000,placed,,,,,5,1,2,3,4,,{message}\n",
     }
   })
 }
@@ -90,6 +91,29 @@ test "both shots with a repeated number are shown, with a warning" with scenario
     run = decode([station(0, 0), reference(0), shot("7", 100), shot("7", 300)])
     expect streams.columns(run.stdout, "point east repeats_line") == ["7|10.000|", "7|-10.000|3"]
     expect run.stderr == "line 4: point 7 repeats the number from line 3, which keeps it\n"
+    expect run.exit_code == 1
+  })
+}
+
+test "the table shows each corner's plot, and warnings come in the stream's order" with scenarios {
+  with_tool(() => {
+    run = decode([
+      station(0, 0),
+      reference(0),
+      begin("012/3"),
+      shot("1"),
+      shot("2"),
+      shot("3"),
+      close(),
+      begin("13"),
+      shot("4", distance: 0),
+    ])
+    expect streams.columns(run.stdout, "plot corner outline")
+      == ["012/3|1|closed", "012/3|2|closed", "012/3|3|closed", "13|1|open"]
+    expect run.stderr.lines() == [
+      "line 8: plot 13 is never closed",
+      "line 9: point 4 is unplaced: its distance wasn't measured",
+    ]
     expect run.exit_code == 1
   })
 }

@@ -34,6 +34,8 @@ pub type Change = pole(Length) | reference(Reference) | rename(Text) | void
 // Covers the shots from one message number to another, with both ends.
 pub data Correction { first: MessageNumber, last: MessageNumber, change: Change }
 
+pub type PlotCode = begin(Text) | close
+
 pub type Message =
   | units(Units)
   | station(Station)
@@ -41,6 +43,7 @@ pub type Message =
   | pole(Length)
   | shot(point: Text, reading: Reading, pole: Length?)
   | correction(Correction)
+  | plot(PlotCode)
 
 pub type MessageError =
   | unknown_start
@@ -173,6 +176,14 @@ fn read_code(block: Block, in_force: Units?) -> Message {
     "POLE" => {
       allow_only(block, [pole_word])
       :pole(read_length(block, pole_word, in_force))
+    }
+    "BEGIN" => {
+      allow_only(block, [first_argument_word])
+      :plot(:begin(read_name(block, first_argument_word)))
+    }
+    "CLOSE" => {
+      allow_only(block, [])
+      :plot(:close)
     }
     "FIXPOLE" => {
       allow_only(block, span_words + [pole_word])

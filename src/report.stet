@@ -2,6 +2,7 @@
 
 import csv
 import ./corners { Corner }
+import ./outlines { Member }
 import ./placing { Placement }
 
 type Column =
@@ -10,6 +11,9 @@ type Column =
   | north
   | height
   | status
+  | plot
+  | corner
+  | outline
   | repeats_line
   | line
   | units_line
@@ -29,7 +33,7 @@ fn or_blank<T: Shown>(value: T?) -> Text {
   if value is some(known) { "{known}" } else { "" }
 }
 
-fn cell(corner: Corner, column: Column) -> Text {
+fn cell(corner: Corner, member: Member?, column: Column) -> Text {
   shot = corner.shot
   position = corner.placement.position()
   match column {
@@ -38,6 +42,9 @@ fn cell(corner: Corner, column: Column) -> Text {
     :north => or_blank(position?.north)
     :height => or_blank(position?.height)
     :status => status(corner.placement)
+    :plot => member?.plot else ""
+    :corner => or_blank(member?.ordinal)
+    :outline => member?.state.name else ""
     :repeats_line => or_blank(corner.repeats_line)
     :line => "{shot.source.line}"
     :units_line => or_blank(shot.settings.units?.line)
@@ -50,11 +57,16 @@ fn cell(corner: Corner, column: Column) -> Text {
 }
 
 // Cells aren't escaped for spreadsheets, since that would change a point number such as 007.
-pub fn corner_table(found: [Corner]) -> Text {
+pub fn corner_table(found: [Corner], members: [Member?]) -> Text {
   var text = ""
   csv.add_exact_row(edit text, Column.all.map(column => Text(column.name)), ',', :lf)
-  for corner in found {
-    csv.add_exact_row(edit text, Column.all.map(column => cell(corner, column)), ',', :lf)
+  for at, corner in found {
+    csv.add_exact_row(
+      edit text,
+      Column.all.map(column => cell(corner, members[at], column)),
+      ',',
+      :lf,
+    )
   }
 
   text

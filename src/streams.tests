@@ -17,6 +17,8 @@ pub fn station(east: Int, north: Int) -> Text {
 
 pub fn reference(bearing: Int) -> Text { "41NNNN+REF {gon(21, 0)} {gon(44, bearing)}" }
 pub fn pole(height: Int) -> Text { "41NNNN+POLE {metres(87, height)}" }
+pub fn begin(plot: Str) -> Text { "41NNNN+BEGIN 42....+{plot}" }
+pub fn close() -> Text { "41NNNN+CLOSE" }
 
 pub fn shot(point: Str, circle: Int = 0, distance: Int = 10, zenith: Int = 100) -> Text {
   "11NNNN+{point} {gon(21, circle)} {gon(22, zenith)} {metres(31, distance)}"

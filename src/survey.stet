@@ -1,7 +1,7 @@
 // Follows the stream, and keeps each shot with the settings that were in force for it. Coordinates
 // are worked out afterwards, since a later message can still change a shot's settings.
 
-import ./messages { Change, Correction, Message, Reading, Reference, Station }
+import ./messages { Change, Correction, Message, PlotCode, Reading, Reference, Station }
 import ./units { Length, Units }
 import ./words { MessageNumber, message_numbers }
 
@@ -33,9 +33,12 @@ pub data Shot {
   correction_lines: List<Size> = [],
 }
 
+pub data PlotMarker { code: PlotCode, line: Size, shots_before: Size }
+
 pub type Survey {
   pub readonly settings: Settings = Settings {},
   pub readonly shots: List<Shot> = [],
+  pub readonly plot_markers: List<PlotMarker> = [],
   setup_start: Size = 0,  // the index of the first shot since the instrument last moved
 }
   // No direction that was recorded before a move is used after it.
@@ -206,6 +209,7 @@ fn Survey.apply(edit self, source: Source, message: Message) {
     :station(value) => @move_to(Sourced { value, line })
     :reference(value) => @orient(Sourced { value, line })
     :pole(value) => @settings.pole = Sourced { value, line }
+    :plot(code) => @plot_markers.push(PlotMarker { code, line, shots_before: @shots.size })
     :correction(correction) => @correct(source, correction)
     :shot(point, reading, pole) => {
       if pole is some(value) { @settings.pole = Sourced { value, line } }

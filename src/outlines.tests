@@ -1,0 +1,47 @@
+import ./streams { begin, close, correction, reference, shot, station, surveyed }
+
+// Follows messages that start at line 3, after the instrument has been set up.
+fn followed(messages: List<Text>) -> (Text, Text) {
+  setup: List<Text> = [station(0, 0), reference(0)]
+  job = surveyed(setup + messages)
+  outlines = follow(job.plot_markers, corners.from_shots(job.shots))
+  members =
+    outlines.members.map(member => member.map(m => "{m.plot}{m.ordinal} {m.state.name}") else "-")
+  (members.join(", "), outlines.warnings.map(w => "{w.line}: {w.text}").join(", "))
+}
+
+test "the shots between the codes are a plot's corners, even across a move" {
+  expect followed([
+    shot("1"),
+    begin("A"),
+    shot("2"),
+    shot("3"),
+    station(9, 9),
+    shot("4"),
+    close(),
+    reference(0),
+    shot("5"),
+  ]) == ("-, A1 closed, A2 closed, A3 closed, -", "")
+}
+
+test "a void shot isn't a corner" {
+  expect followed([begin("A"), shot("1"), shot("2"), shot("3"), close(), correction("VOID", 5)])
+    == ("A1 incomplete, -, A2 incomplete", "3: plot A has fewer than 3 corners")
+}
+
+test "an unplaced corner keeps its place in the outline" {
+  expect followed([begin("A"), shot("1"), shot("2", distance: 0), shot("3"), close()])
+    == ("A1 incomplete, A2 incomplete, A3 incomplete", "3: plot A has an unplaced corner")
+}
+
+test "neither the next plot nor the stream's end closes an outline" {
+  expect followed([begin("A"), shot("1"), begin("B"), shot("2")])
+    == ("A1 open, B1 open", "3: plot A is never closed, 5: plot B is never closed")
+}
+
+test "a stray CLOSE, an empty plot and a repeated name are reported" {
+  expect followed([shot("1"), close()]) == ("-", "4: there's no open plot to close")
+  expect followed([begin("A"), close(), begin("A")]).1
+    == "3: plot A has fewer than 3 corners, 5: plot A repeats the name from line 3, "
+      + "5: plot A is never closed"
+}
