@@ -44,7 +44,9 @@ fn earlier_use(shot: Shot, first_lines: Map<Text, Size>) -> Size? {
 pub fn from_shots(shots: [Shot]) -> List<Corner> {
   // Every shot gets a corner of its own.
   claim result.size == shots.size
-  claim every i, corner in result { corner.shot == shots[i] }
+  claim every i, corner in result {
+    corner.shot == shots[i] and corner.placement == placing.place(shots[i])
+  }
 
   // It's marked as a repeat exactly when another had its number first.
   claim every i, shot in shots {

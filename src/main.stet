@@ -1,27 +1,50 @@
 import cli
+import file_details
 import io
 import ./corners
 import ./outlines
 import ./report
 import ./survey { Survey }
+import ./upload
 
 // Decodes a surveying instrument's stream into a table of plot corners.
 data Options {
   stream: cli.FileOrDash,  // the instrument's output, or - for standard input
+  upload: cli.File?,       // also write the corners to FILE, for the instrument
 }
 
-Options is cli.Cli { stream as "STREAM" }
+Options is cli.Cli { stream as "STREAM", upload as "--upload FILE" }
 
 const exit_with_warnings = 1
 const exit_refused = 2
 const exit_output_lost = 3
 
-type Refused {}
+table Refused  | message: LogLine {
+  bad_messages | "nothing was written. Mend each line above, or put # before it to leave it out"
+  no_shots     | "the stream has no shots"
+  same_file    | "the upload would overwrite the stream"
+}
 
 Refused is Shown {
-  fn text(self) -> LogLine {
-    "nothing was written. Mend each line above, or put # before it to leave it out"
+  fn text(self) -> LogLine { @message }
+}
+
+// The stream may be the only record of a day's work, so the upload mustn't replace it, even when it
+// comes by `< file`.
+fn open_stream(options: Options) -> io.Reader {
+  file = if options.stream.path() is some(path) {
+    io.open(path)
+  } else {
+    io.open_stdin() else return io.stdin()
   }
+
+  if options.upload is some(target)
+      and file_details.metadata(target.path(), true) is some(existing)
+      and existing.is_same_file(file_details.metadata_of(file)) {
+    fail Refused.same_file
+  }
+
+  (take file).into_reader()
 }
 
 // A message that's refused may have been a move or a correction, so no coordinate can be trusted
@@ -39,19 +62,14 @@ fn read_survey(take input: io.Reader) -> Survey {
     }
   })
 
-  if has_refusal { fail Refused {} }
+  if has_refusal { fail Refused.bad_messages }
+  if job.shots.is_empty() { fail Refused.no_shots }
   job
 }
 
 fn main() -> u8 {
   options = cli.read<Options>("survey") catch e { return cli.report(e) }
-  job = read_survey(io.reader_or_stdin(options.stream.path())) catch e {
-    return io.report(exit_refused, "survey: {e}")
-  }
-
-  if job.shots.is_empty() {
-    return io.report(exit_refused, "survey: the stream has no shots")
-  }
+  job = read_survey(open_stream(options)) catch e { return io.report(exit_refused, "survey: {e}") }
 
   found = corners.from_shots(job.shots)
   plots = outlines.follow(job.plot_markers, found)
@@ -60,6 +78,12 @@ fn main() -> u8 {
   var warnings = found.flat_map(corner => corner.warnings()) + plots.warnings
   warnings.sort_by(warning => warning.line)
   for warning in warnings { io.print_error("line {warning.line}: {warning.text}") }
+
+  if options.upload is some(target) {
+    io.save_or_print(target.path(), add => add(upload.encode(upload.stakes(found)))) catch e {
+      return io.report(exit_output_lost, "survey: the upload may not have been saved: {e}")
+    }
+  }
 
   io.with_stdout(add => add(report.corner_table(found, plots.members))) catch e {
     return io.report(exit_output_lost, "survey: the table is incomplete: {e}")

@@ -1,4 +1,4 @@
-import server/scenarios { CommandResult, run_command, write_file }
+import server/scenarios { CommandResult, check_all_or_nothing, read_file, run_command, write_file }
 import ./streams { begin, close, correction, metres, pole, reference, shot, station, stream }
 
 const header = "point,east,north,height,status,plot,corner,outline,repeats_line,line,"
@@ -116,4 +116,47 @@ test "the table shows each corner's plot, and warnings come in the stream's orde
     ]
     expect run.exit_code == 1
   })
+}
+
+test "the upload leaves out what's repeated, void or unplaced" with scenarios {
+  with_tool(() => {
+    input = stream([
+      station(0, 0),
+      reference(0),
+      shot("7"),
+      shot("7", 100),
+      shot("8"),
+      correction("VOID", 5),
+      shot("9", distance: 0),
+      shot("9"),
+    ])
+    expect run_command("- --upload up.gsi", input: input).exit_code == 1
+    expect read_file("up.gsi") == "110001+7 81..10+00000000 82..10+00010000\r\n"
+  })
+}
+
+test "a refused run leaves the stream and an earlier upload alone" with scenarios {
+  with_tool(() => {
+    day = stream([station(0, 0), reference(0), shot("7")])
+    write_file("day.gsi", day)
+    expect run_command("day.gsi --upload ./day.gsi")
+      == CommandResult { exit_code: 2, stderr: "survey: the upload would overwrite the stream\n" }
+    expect read_file("day.gsi") == day
+
+    write_file("up.gsi", "old")
+    expect run_command("- --upload up.gsi", input: day + "noise").exit_code == 2
+    expect read_file("up.gsi") == "old"
+    expect run_command("day.gsi --upload absent/up.gsi").exit_code == 3
+  })
+}
+
+test "whatever fails, the upload is the old one or the new one" with scenarios {
+  day = stream([station(0, 0), reference(0), shot("7")])
+  files: [(Str, [u8])] = [("day.gsi", day.bytes), ("up.gsi", "old")]
+  scenarios.run(
+    main,
+    autostart: false,
+    files: files,
+    () => check_all_or_nothing("day.gsi --upload up.gsi"),
+  )
 }

@@ -4,7 +4,7 @@ import system
 import ./units { Angle, AngleUnit, Length, LengthUnit, Units, read_angle, read_length }
 import ./words { Block, Index, MessageNumber }
 
-const point_word = 11
+pub const point_word = 11
 const circle_word = 21
 const zenith_word = 22
 const distance_word = 31
@@ -12,8 +12,9 @@ const code_word = 41
 const first_argument_word = 42
 const second_argument_word = 43
 const bearing_word = 44
-const east_word = 81
-const north_word = 82
+pub const east_word = 81
+pub const north_word = 82
+pub const height_word = 83
 const station_east_word = 84
 const station_north_word = 85
 const station_height_word = 86
@@ -76,7 +77,7 @@ table is_informational(index: Index) -> Bool {
 
 // A shot may carry the instrument's own results. They know nothing of later messages, so we don't
 // use them.
-const derived_words: List<Index> = [32, 33, 81, 82, 83]
+const derived_words: List<Index> = [32, 33, east_word, north_word, height_word]
 
 // Refuses any other word, since it may be a pole height or the like with a damaged index.
 fn allow_only(block: Block, allowed: [Index]) {

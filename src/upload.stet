@@ -1,0 +1,72 @@
+// Writes the corners back in the instrument's words, for finding them again in the field.
+
+import ./corners { Corner }
+import ./messages { east_word, height_word, north_word, point_word }
+import ./placing { Coordinate, Position }
+import ./survey { Shot }
+import ./words { Index, message_numbers, narrow_width, wide_width }
+
+pub data Stake { point: Text, position: Position }
+
+// An instrument finds a point by its number, so a repeat would hide or overwrite the first corner.
+pub fn stakes(found: [Corner]) -> List<Stake> {
+  claim every stake in result { found.any(corner => is_stake_for(stake, corner)) }
+  claim every corner in found {
+    if corner.placement is :placed(_) and corner.repeats_line is none {
+      result.any(stake => is_stake_for(stake, corner))
+    }
+  }
+
+  found.filter_map(corner => {
+    if corner.repeats_line is not none { return none }
+    Stake { point: corner.shot.point.value, position: try corner.placement.position() }
+  })
+}
+
+spec fn is_stake_for(stake: Stake, corner: Corner) -> Bool {
+  stake.point == corner.shot.point.value
+    and corner.placement == :placed(stake.position)
+    and corner.repeats_line is none
+}
+
+// Whoever looks a number up is sent to the corner that had it first.
+pub proof fn no_corner_is_replaced(shots: [Shot]) {
+  claim every stake in stakes(corners.from_shots(shots)) {
+    shots.any(
+      shot => shot.point.value == stake.point
+        and placing.place(shot) == :placed(stake.position)
+        and shots.all(
+          other => other.is_void
+            or other.point.value != stake.point
+            or shot.point.line <= other.point.line
+        )
+    )
+  }
+}
+
+fn line(number: Int, stake: Stake) -> Text {
+  var values: List<(Index, Coordinate)> = [
+    (east_word, stake.position.east),
+    (north_word, stake.position.north),
+  ]
+  if stake.position.height is some(height) { values.push((height_word, height)) }
+
+  is_wide = stake.point.size > narrow_width
+    or values.any(((_, value)) => "{value.units.abs()}".size > narrow_width)
+  (star, width) = if is_wide { ("*", wide_width) } else { ("", narrow_width) }
+
+  // The point number isn't padded, since that would turn 7 and 07 into the same text.
+  var text = "{star}{point_word}{(number % message_numbers).zero_pad(4)}+{stake.point}"
+  for (index, value) in values {
+    sign = if value < 0 { "-" } else { "+" }
+    text.add(" {index}..10{sign}{value.units.abs().zero_pad(width)}")
+  }
+
+  text + "\r\n"
+}
+
+pub fn encode(wanted: [Stake]) -> Text {
+  var text = ""
+  for at, stake in wanted { text.add(line(at + 1, stake)) }
+  text
+}
