@@ -1,4 +1,5 @@
 import server/scenarios { CommandResult, check_all_or_nothing, read_file, run_command, write_file }
+import ./model { Name, Small, Step }
 import ./streams { begin, close, correction, metres, pole, reference, shot, station, stream }
 
 const header = "point,east,north,height,status,plot,corner,outline,repeats_line,line,"
@@ -159,4 +160,25 @@ test "whatever fails, the upload is the old one or the new one" with scenarios {
     files: files,
     () => check_all_or_nothing("day.gsi --upload up.gsi"),
   )
+}
+
+// Each step is followed by a shot, so that even a short day shows what its steps did.
+test "any day's table and upload agree with the model" (
+  starts_set_up: Bool,
+  day: List<(Step, Name, Small, Small)>,
+) with scenarios {
+  var steps: List<Step> = [:units(false)]
+  if starts_set_up { steps += [:move(100, 200), :orient(30), :pole(2)] }
+  for (step, name, circle, zenith) in day { steps += [step, :shoot(name, circle, zenith, 25)] }
+
+  input = stream(List.filled_by(steps.size, at => model.message(steps, at)))
+  rows = model.rows(steps)
+  with_tool(() => {
+    run = run_command("- --upload up.gsi", input: input)
+    expect (run.exit_code == 2) == rows.is_empty()
+    if rows.is_empty() { return }
+    expect streams.columns(run.stdout, "point east north height") == rows.map(row => row.cells())
+    expect read_file("up.gsi") == model.upload(rows)
+    expect run.stderr.count("repeats the number") == rows.count(row => row.is_repeat(rows))
+  })
 }
