@@ -19,3 +19,7 @@ test "striking out or renaming either shot settles a repeat" {
 test "renaming an older shot doesn't take a number from the corner that has it" {
   expect repeats([shot("7"), shot("8"), correction("RENAME", 1, rest: "11....+8")]) == [2, 0]
 }
+
+test "renaming a corner to its own number doesn't hand that number to its repeat" {
+  expect repeats([shot("7"), shot("7"), correction("RENAME", 1, rest: "11....+7")]) == [0, 1]
+}

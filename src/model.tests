@@ -100,7 +100,7 @@ fn row(steps: [Step], at: Int) -> Row? {
     if step is :fix(fix, _, _) and cover(steps, i) is some((first, last)) and first <= at <= last {
       match fix {
         :pole(height) => pole = height
-        :rename(other) => {
+        :rename(other) => if other != point {
           point = other
           named_at = i
         }

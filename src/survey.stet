@@ -152,7 +152,8 @@ fn Shot.correct(edit self, line: Size, change: Change) {
   match change {
     :pole(value) => @settings.pole = Sourced { value, line }
     :reference(value) => @settings.reference = Sourced { value, line }
-    :rename(value) => @point = Sourced { value, line }
+    // The line decides which corner had a number first, so it stays if the number does.
+    :rename(value) => if value != @point.value { @point = Sourced { value, line } }
     :void => @is_void = true
   }
 }
