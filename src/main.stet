@@ -47,20 +47,29 @@ fn open_stream(options: Options) -> io.Reader {
   (take file).into_reader()
 }
 
+// Instruments end a line with CR LF or CR alone, and an editor may add a byte-order mark.
+fn with_plain_line_endings(input: [u8]) -> List<u8> {
+  (input.strip_prefix("\u{feff}") else input).replace("\r\n", "\n").replace("\r", "\n")
+}
+
 // A message that's refused may have been a move or a correction, so no coordinate can be trusted
 // without it. Reading goes on only to list the others.
-fn read_survey(take input: io.Reader) -> Survey {
-  var job = Survey.new(), line = 0, has_refusal = false
-  input.each_line(bytes => {
-    // Some instruments end a line with CR alone.
-    for message in bytes.split('\r') {
-      line += 1
-      job.read_line(line, message) catch e {
-        io.print_error("line {line}: {e}")
-        has_refusal = true
-      }
+fn read_survey(input: [u8]) -> Survey {
+  var job = Survey.new(), has_refusal = false
+  contents = with_plain_line_endings(input)
+  lines = contents.split('\n').list()
+  for at, line in lines {
+    job.read_line(at + 1, line) catch e {
+      io.print_error("line {at + 1}: {e}")
+      has_refusal = true
     }
-  })
+  }
+
+  // A message that has lost its last words can still look whole.
+  if lines.last() is some(unended) and not survey.is_ignored(unended) {
+    io.print_error("line {lines.size}: the line has no ending, so it may have been cut short")
+    has_refusal = true
+  }
 
   if has_refusal { fail Refused.bad_messages }
   if job.shots.is_empty() { fail Refused.no_shots }
@@ -69,7 +78,9 @@ fn read_survey(take input: io.Reader) -> Survey {
 
 fn main() -> u8 {
   options = cli.read<Options>("survey") catch e { return cli.report(e) }
-  job = read_survey(open_stream(options)) catch e { return io.report(exit_refused, "survey: {e}") }
+  job = read_survey(open_stream(options).read_all()) catch e {
+    return io.report(exit_refused, "survey: {e}")
+  }
 
   found = corners.from_shots(job.shots)
   plots = outlines.follow(job.plot_markers, found)

@@ -61,6 +61,17 @@ test "damaged messages are all listed, and no table is written" with scenarios {
   })
 }
 
+test "a stream that stops partway through a line is refused" with scenarios {
+  with_tool(() => {
+    whole = stream([station(0, 0), reference(0), shot("1")])
+    expect run_command("-", input: "\u{feff}{whole}# the end").exit_code == 0
+
+    cut = run_command("-", input: whole.trim())
+    expect cut.exit_code == 2 and cut.stdout == ""
+    expect cut.stderr.starts_with("line 3: the line has no ending, so it may have been cut short\n")
+  })
+}
+
 test "a missing or empty stream is refused" with scenarios {
   with_tool(() => {
     expect decode([]) == CommandResult { exit_code: 2, stderr: "survey: the stream has no shots\n" }

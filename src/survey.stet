@@ -219,12 +219,13 @@ fn Survey.apply(edit self, source: Source, message: Message) {
   }
 }
 
+pub fn is_ignored(line: [u8]) -> Bool { line.trim().is_empty() or line.trim().starts_with("#") }
+
 // Takes the stream's lines in order, numbered from 1.
 pub fn Survey.read_line(edit self, line: Size, bytes: [u8]) {
-  trimmed = bytes.trim()
-  if trimmed.is_empty() or trimmed.starts_with("#") { return }
+  if is_ignored(bytes) { return }
 
-  text = trimmed.utf8() else fail words.WordError.not_ascii
+  text = bytes.trim().utf8() else fail words.WordError.not_ascii
   block = words.read_block(text)
   message = messages.read_message(block, @settings.units?.value)
   @apply(Source { line, number: block.number, text }, message)
