@@ -1,0 +1,32 @@
+#!/bin/sh
+# Runs the built program on real files, links and pipes.
+set -eu
+
+expect_exit() {
+  expected=$1
+  shift
+  code=0
+  "$@" || code=$?
+  [ "$code" = "$expected" ] || { echo "$*: exit code $code, not $expected" >&2; exit 1; }
+}
+
+cat > day.gsi <<END
+110001+S1 84..10+01000000 85..10+02000000
+410002+REF 21...2+00000000 44...2+10000000
+110003+007 21.322+00000000 22.322+10000000 31..00+00020000
+END
+cp day.gsi original.gsi
+
+"$PROGRAM" day.gsi --upload up.gsi > corners.csv
+grep -q '^007,1020.000,2000.000,,placed,' corners.csv
+printf '110001+007 81..10+01020000 82..10+02000000\r\n' | cmp - up.gsi
+"$PROGRAM" - < day.gsi | cmp - corners.csv
+cat day.gsi | "$PROGRAM" - | cmp - corners.csv
+
+# The upload never replaces the stream, however either is named.
+ln -s day.gsi link.gsi
+expect_exit 2 "$PROGRAM" day.gsi --upload link.gsi
+expect_exit 2 "$PROGRAM" - --upload day.gsi < day.gsi
+cmp day.gsi original.gsi
+
+[ ! -c /dev/full ] || expect_exit 3 "$PROGRAM" day.gsi > /dev/full
