@@ -204,6 +204,13 @@ fn Survey.apply(edit self, source: Source, message: Message) {
     }
   }
 
+  // A move takes effect at once, and leaves no direction in force.
+  claim if message is :station(value) {
+    @settings.station == Sourced { value, line: source.line } and @settings.reference is none
+  } else {
+    @settings.station == old @settings.station
+  }
+
   line = source.line
   match message {
     :units(value) => @settings.units = Sourced { value, line }
