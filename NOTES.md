@@ -20,3 +20,21 @@
 5. A repeated number never silently replaces an earlier corner.
 6. The upload leads back to the same coordinates that the table shows.
 7. A message that can't be understood is never skipped or guessed at.
+
+## Other rules
+- A word's own unit wins over UNITS. `units_line` is the UNITS in force, whether or not it was used.
+- A foot is the international one, 0.3048 m.
+- An angle runs from 0 to a full turn, and a length is within a million kilometres of 0. A shot's
+  distance can't be negative, and nor can the sign before a name.
+- Every station message is a move, even to the same coordinates. The pole height outlasts a move.
+- A station isn't a corner: it has no row, isn't uploaded, and its name doesn't count as a repeat.
+- A REF is refused if there's no station yet, or if its mark is at the station.
+- Message numbers may start again. A correction counts back from its own number, so it reaches at
+  most 9,999 messages, and never takes an earlier round's shot for one that's missing.
+- A correction is refused if an end isn't an earlier shot, if two shots in a row have an end's
+  message number, or if its ends are reversed. Where corrections overlap, the later holds.
+- A point number belongs to the corner that got it first, by a shot or by a RENAME, even while that
+  corner is unplaced. Only a VOID or a RENAME of that corner passes the number on.
+- A BEGIN inside an outline leaves that outline open. A stray CLOSE or a plot name that's used again
+  is a warning, and the two outlines stay apart.
+- A stream with no shots is refused, and so is an upload that would overwrite the stream.
