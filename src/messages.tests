@@ -34,6 +34,55 @@ test "a shot may carry a pole height, remarks and the instrument's own results" 
     == :shot("007", reading, none)
 }
 
+// Each word in turn names a unit of its own. The others are left to UNITS.
+test "every length and angle is read in the units in force, unless it names its own" {
+  bearing = "21....+04500000 44....+09000000"
+  mark = "21....+04500000 81....+00100000 82....+00200000"
+  span = "42....+00000001 43....+00000002"
+  by_bearing = Reference { circle: full_turn / 8, target: :bearing(full_turn / 4) }
+  by_mark = Reference { circle: full_turn / 8, target: :mark(30.48, 60.96) }
+  fix = Correction { first: 1, last: 2, change: :void }
+  cases: List<(Text, Message)> = [
+    (
+      "110003+S 84....+00100000 85....+00200000 86....+00010000 88....+00005000",
+      :station(Station { east: 30.48, north: 60.96, height: 3.048, instrument_height: 1.524 }),
+    ),
+    (
+      "110003+7 21....+04500000 22....+09000000 31....+00100000 87....+00005000",
+      :shot("7", Reading { circle: full_turn / 8, zenith: full_turn / 4, distance: 30.48 }, 1.524),
+    ),
+    ("410003+POLE 87....+00005000", :pole(1.524)),
+    ("410003+REF {bearing}", :reference(by_bearing)),
+    ("410003+REF {mark}", :reference(by_mark)),
+    (
+      "410003+FIXPOLE {span} 87....+00005000",
+      :correction(Correction { ..fix, change: :pole(1.524) }),
+    ),
+    (
+      "410003+FIXREF {span} {bearing}",
+      :correction(Correction { ..fix, change: :reference(by_bearing) }),
+    ),
+    ("410003+FIXREF {span} {mark}", :correction(Correction { ..fix, change: :reference(by_mark) })),
+  ]
+
+  (in_force, in_metres_and_gon) = each(
+    (".+00100000", "0+00030480"),
+    (".+00200000", "0+00060960"),
+    (".+00010000", "0+00003048"),
+    (".+00005000", "0+00001524"),
+    (".+04500000", "2+05000000"),
+    (".+09000000", "2+10000000"),
+  )
+  feet_and_degrees = Units { length: :feet, angle: :degrees }
+  for (line, meaning) in cases {
+    expect read_message(words.read_block(line), feet_and_degrees) == meaning
+    expect read_message(words.read_block(line), none) fails units.ValueError { fault: :no_unit, .. }
+
+    mixed = line.replace(in_force, in_metres_and_gon)
+    expect read_message(words.read_block(mixed), feet_and_degrees) == meaning
+  }
+}
+
 test "what can't be understood is refused" {
   expect message("{shot} 67....+00002000") fails MessageError.stray_word(67)
   expect message(shot.replace("31....+", "31....-")) fails MessageError.negative(31)

@@ -27,6 +27,21 @@ test "a change of units doesn't rescale what was already set" {
   expect job.shots[0].reading.distance == 30.48
 }
 
+test "a shot names the latest UNITS, even one that changes nothing" {
+  feet = "41NNNN+UNITS 42....+FT 43....+DEG"
+  job = surveyed([
+    shot("1"),
+    "41NNNN+UNITS 42....+M 43....+GON",
+    shot("2"),
+    feet,
+    shot("3"),
+    feet,
+    station(0, 0),
+    shot("4"),
+  ])
+  expect job.shots.map(s => s.settings.units?.line else 0) == [0, 2, 4, 6]
+}
+
 test "shots after a move wait for a new direction" {
   moved: List<Text> = [station(0, 0), reference(0), shot("1"), station(0, 0), shot("2")]
   expect surveyed(moved).reference_lines() == [2, 0]
@@ -80,6 +95,32 @@ test "a correction can supply the direction that was forgotten at an earlier sta
     == [0, 7, 0, 0]
   expect surveyed(before + [correction("FIXREF", 3, 6, direction)]) fails Refusal.spans_a_move
   expect surveyed(before + [correction("FIXREF", 1, 1, direction)]) fails Refusal.no_station
+}
+
+test "a correction replaces a shot's direction, and leaves the one in force alone" {
+  job = surveyed([
+    station(0, 0),
+    reference(0),
+    shot("A"),
+    shot("B"),
+    correction("FIXREF", 4, rest: "{gon(21, 200)} {gon(44, 100)}"),
+    shot("C"),
+  ])
+  north = Reference { circle: 0, target: :bearing(0) }
+  east = Reference { circle: units.full_turn / 2, target: :bearing(units.full_turn / 4) }
+  expect job.shots.map(s => s.settings.reference?.value) == [north, east, north]
+  expect job.reference_lines() == [2, 5, 2]
+}
+
+test "no later message brings a void shot back" {
+  later = each(
+    correction("FIXREF", 2, rest: "{gon(21, 0)} {gon(44, 100)}"),
+    correction("FIXPOLE", 2, rest: metres(87, 1)),
+    correction("RENAME", 2, rest: "11....+B"),
+    correction("VOID", 2),
+    reference(0),
+  )
+  expect surveyed([station(0, 0), shot("A"), correction("VOID", 2), later]).shots[0].is_void
 }
 
 test "a shot can be renamed or struck out" {
