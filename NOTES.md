@@ -29,8 +29,10 @@
 - Every station message is a move, even to the same coordinates. The pole height outlasts a move.
 - A station isn't a corner: it has no row, isn't uploaded, and its name doesn't count as a repeat.
 - A REF is refused if there's no station yet, or if its mark is at the station.
-- Message numbers may start again. A correction counts back from its own number, so it reaches at
-  most 9,999 messages, and never takes an earlier round's shot for one that's missing.
+- Message numbers may start again: a message of any kind begins a new round if its number is lower
+  than the one before. A correction counts back from its own number, so an end that's higher lies in
+  the round before, and any other in its own. It reaches at most 9,999 messages, and never takes an
+  earlier round's shot for one that's missing.
 - A correction is refused if an end isn't an earlier shot, if two shots in a row have an end's
   message number, or if its ends are reversed. Where corrections overlap, the later holds.
 - A point number belongs to the corner that got it first, by a shot or by a RENAME, even while that

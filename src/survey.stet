@@ -3,7 +3,7 @@
 
 import ./messages { Change, Correction, Message, PlotCode, Reading, Reference, Station }
 import ./units { Length, Units }
-import ./words { MessageNumber, message_numbers }
+import ./words { MessageNumber }
 
 // A value, and the line of the message that gave it.
 pub data Sourced<T> { value: T, line: Size }
@@ -22,7 +22,20 @@ spec fn has_no_stale_direction(settings: Settings) -> Bool {
   if settings.reference is some(reference) { settings.setup() < reference.line } else { true }
 }
 
-pub data Source { line: Size, number: MessageNumber, text: Text }
+// Message numbers start again after 9999, and in a new job. The round counts how often they have.
+pub data Serial { round: Int = 0, number: MessageNumber = 0 }
+
+pub Serial is Ordered
+
+fn Serial.followed_by(self, number: MessageNumber) -> Serial {
+  Serial { round: if number < @number { @round + 1 } else { @round }, number }
+}
+
+fn Serial.back_to(self, number: MessageNumber) -> Serial {
+  Serial { round: if number > @number { @round - 1 } else { @round }, number }
+}
+
+pub data Source { line: Size, serial: Serial, text: Text }
 
 pub data Shot {
   source: Source,
@@ -39,7 +52,8 @@ pub type Survey {
   pub readonly settings: Settings = Settings {},
   pub readonly shots: List<Shot> = [],
   pub readonly plot_markers: List<PlotMarker> = [],
-  setup_start: Size = 0,  // the index of the first shot since the instrument last moved
+  setup_start: Size = 0,       // the index of the first shot since the instrument last moved
+  serial: Serial = Serial {},  // of the latest message, of any kind
 }
   // No direction that was recorded before a move is used after it.
   claim has_no_stale_direction(@settings)
@@ -48,6 +62,15 @@ pub type Survey {
   claim @setup_start <= @shots.size
   claim every i in 0..@setup_start { @shots[i].settings.setup() < @settings.setup() }
   claim every i in @setup_start..@shots.size { @shots[i].settings.setup() == @settings.setup() }
+
+  claim is_in_order(@shots)
+  claim every shot in @shots { shot.source.serial <= @serial }
+
+spec fn is_in_order(shots: [Shot]) -> Bool {
+  every j in 0..shots.size {
+    every i in 0..j { shots[i].source.serial <= shots[j].source.serial }
+  }
+}
 
 pub type Refusal =
   | no_station
@@ -108,6 +131,8 @@ fn Survey.orient(edit self, reference: Sourced<Reference>) {
 }
 
 fn Survey.record(edit self, source: Source, point: Str, reading: Reading) {
+  require source.serial == @serial
+
   // A shot takes the settings in force, and replaces no other, whatever its number.
   claim @shots.size == old @shots.size + 1 and @shots[..old @shots.size] == old @shots
   claim @shots.last() is some(shot) and shot.settings == @settings and shot.point.value == point
@@ -120,31 +145,45 @@ fn Survey.record(edit self, source: Source, point: Str, reading: Reading) {
   })
 }
 
-// Message numbers start again after 9999, and in a new job. So this counts back only as far as the
-// wanted number, or a shot that's missing would be mistaken for one from an earlier round.
-fn find_shot(shots: [Shot], from: MessageNumber, wanted: MessageNumber) -> Size {
-  claim if succeeds { is_latest(shots, result, wanted) }
+fn find_shot(shots: [Shot], wanted: Serial) -> Size {
+  proved require is_in_order(shots)
 
-  var later = from, left = (from - wanted).floor_mod(message_numbers)
-  for at in reverse 0..shots.size {
-    number = shots[at].source.number
-    left -= (later - number).floor_mod(message_numbers)
-    if left < 0 { break }
-    if number == wanted {
-      if at > 0 and shots[at - 1].source.number == wanted { fail Refusal.sent_twice(wanted) }
-      return at
-    }
-
-    later = number
+  claim if succeeds {
+    result < shots.size
+      and shots[result].source.serial == wanted
+      and every i in 0..result { shots[i].source.serial < wanted }
+      and every i in result + 1..shots.size { shots[i].source.serial > wanted }
   }
 
-  fail Refusal.no_such_shot(wanted)
+  missing = Refusal.no_such_shot(wanted.number)
+  at = shots.find_last_where(shot => shot.source.serial <= wanted) else fail missing
+  if shots[at].source.serial != wanted { fail missing }
+  if at > 0 and shots[at - 1].source.serial.number == wanted.number {
+    fail Refusal.sent_twice(wanted.number)
+  }
+
+  at
 }
 
 spec fn is_latest(shots: [Shot], at: Int, number: Int) -> Bool {
   0 <= at < shots.size
-    and shots[at].source.number == number
-    and every i in at + 1..shots.size { shots[i].source.number != number }
+    and shots[at].source.serial.number == number
+    and every i in at + 1..shots.size { shots[i].source.serial.number != number }
+}
+
+// How many messages `shot` came before `source`, counting those that were lost.
+spec fn age(shot: Shot, source: Source) -> Int {
+  rounds = source.serial.round - shot.source.serial.round
+  rounds * 10_000 + source.serial.number - shot.source.serial.number
+}
+
+// The same for the message that `source` names by its number, which is at most 9,999 back.
+spec fn named_age(number: Int, source: Source) -> Int {
+  (source.serial.number - number).floor_mod(10_000)
+}
+
+spec fn is_covered(shot: Shot, source: Source, correction: Correction) -> Bool {
+  named_age(correction.last, source) <= age(shot, source) <= named_age(correction.first, source)
 }
 
 fn Shot.correct(edit self, line: Size, change: Change) {
@@ -159,7 +198,7 @@ fn Shot.correct(edit self, line: Size, change: Change) {
 }
 
 fn Survey.correct(edit self, source: Source, correction: Correction) {
-  require source.line > @settings.setup()
+  require source.line > @settings.setup(), source.serial == @serial
 
   // Neither the shots outside the two that it names nor those still to come are affected.
   claim @settings == old @settings and @shots.size == old @shots.size
@@ -176,13 +215,18 @@ fn Survey.correct(edit self, source: Source, correction: Correction) {
     }
   }
 
+  // Both ends are shots of the round that it counts back to, and it reaches nothing beyond them.
   claim if succeeds {
-    (old @shots).any(shot => shot.source.number == correction.first)
-      and (old @shots).any(shot => shot.source.number == correction.last)
+    (old @shots).any(shot => age(shot, source) == named_age(correction.first, source))
+      and (old @shots).any(shot => age(shot, source) == named_age(correction.last, source))
   }
 
-  first = find_shot(@shots, source.number, correction.first)
-  last = find_shot(@shots, source.number, correction.last)
+  claim every i, before in old @shots {
+    if not is_covered(before, source, correction) { @shots[i] == before }
+  }
+
+  first = find_shot(@shots, source.serial.back_to(correction.first))
+  last = find_shot(@shots, source.serial.back_to(correction.last))
   if first > last { fail Refusal.backwards }
   if correction.change is :reference(reference) {
     settings = @shots[first].settings
@@ -194,7 +238,7 @@ fn Survey.correct(edit self, source: Source, correction: Correction) {
 }
 
 fn Survey.apply(edit self, source: Source, message: Message) {
-  require source.line > @settings.setup()
+  require source.line > @settings.setup(), source.serial >= @serial
 
   // A shot that has its direction is changed by nothing but a correction.
   claim @shots.size >= old @shots.size
@@ -211,6 +255,7 @@ fn Survey.apply(edit self, source: Source, message: Message) {
     @settings.station == old @settings.station
   }
 
+  @serial = source.serial
   line = source.line
   match message {
     :units(value) => @settings.units = Sourced { value, line }
@@ -235,5 +280,5 @@ pub fn Survey.read_line(edit self, line: Size, bytes: [u8]) {
   text = bytes.trim().utf8() else fail words.WordError.not_ascii
   block = words.read_block(text)
   message = messages.read_message(block, @settings.units?.value)
-  @apply(Source { line, number: block.number, text }, message)
+  @apply(Source { line, serial: @serial.followed_by(block.number), text }, message)
 }

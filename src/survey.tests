@@ -160,3 +160,22 @@ test "a correction for today's shot never lands on yesterday's" {
   expect surveyed(two_days + [correction("VOID", 1)]).shots.find_where(s => s.is_void) == 3
   expect surveyed(two_days + [correction("VOID", 2)]) fails Refusal.no_such_shot(2)
 }
+
+test "a round of numbers begins at any kind of message" {
+  yesterday: List<Text> = [station(0, 0), reference(0), shot("A")]
+  today: List<Text> = [numbered(1, station(5, 5)), numbered(2, reference(0)), numbered(3, pole(2))]
+  expect surveyed(
+    yesterday + today + [numbered(4, correction("VOID", 3))]
+  ) fails Refusal.no_such_shot(3)
+  expect surveyed(
+    yesterday + today + [numbered(4, shot("B")), numbered(5, correction("VOID", 3, 4))]
+  ) fails Refusal.no_such_shot(3)
+}
+
+test "a correction reaches back 9,999 messages, and no further" {
+  before: List<Text> = [numbered(5, shot("A")), numbered(0, pole(2))]
+  expect surveyed(before + [numbered(4, correction("VOID", 5))]).shots[0].is_void
+  expect surveyed(
+    before + [numbered(each(5, 6), correction("VOID", 5))]
+  ) fails Refusal.no_such_shot(5)
+}
