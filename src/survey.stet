@@ -68,7 +68,10 @@ pub type Survey {
 
 spec fn is_in_order(shots: [Shot]) -> Bool {
   every j in 0..shots.size {
-    every i in 0..j { shots[i].source.serial <= shots[j].source.serial }
+    every i in 0..j {
+      shots[i].source.serial <= shots[j].source.serial
+        and shots[i].settings.setup() <= shots[j].settings.setup()
+    }
   }
 }
 
@@ -101,6 +104,11 @@ fn Survey.move_to(edit self, station: Sourced<Station>) {
   @settings.station = station
   @settings.reference = none
   @setup_start = @shots.size
+}
+
+spec fn gives_direction(reference: Reference, settings: Settings) -> Bool {
+  station = settings.station?.value else return false
+  reference.target != :mark(station.east, station.north)
 }
 
 fn check_reference(reference: Reference, station: Station?) {
@@ -155,6 +163,14 @@ fn find_shot(shots: [Shot], wanted: Serial) -> Size {
       and every i in result + 1..shots.size { shots[i].source.serial > wanted }
   }
 
+  claim every at in 0..shots.size {
+    if shots[at].source.serial == wanted
+        and (at == 0 or shots[at - 1].source.serial.number != wanted.number)
+        and (at + 1 == shots.size or shots[at + 1].source.serial != wanted) {
+      succeeds
+    }
+  }
+
   missing = Refusal.no_such_shot(wanted.number)
   at = shots.find_last_where(shot => shot.source.serial <= wanted) else fail missing
   if shots[at].source.serial != wanted { fail missing }
@@ -184,6 +200,43 @@ spec fn named_age(number: Int, source: Source) -> Int {
 
 spec fn is_covered(shot: Shot, source: Source, correction: Correction) -> Bool {
   named_age(correction.last, source) <= age(shot, source) <= named_age(correction.first, source)
+}
+
+spec fn is_corrected(before: Shot, after: Shot, line: Size, change: Change) -> Bool {
+  changed = match change {
+    :pole(value) => Shot {
+      ..before,
+      settings: Settings { ..before.settings, pole: Sourced { value, line } },
+    }
+    :reference(value) => Shot {
+      ..before,
+      settings: Settings { ..before.settings, reference: Sourced { value, line } },
+    }
+    :rename(value) => Shot {
+      ..before,
+      point: Sourced {
+        value,
+        line: if value == before.point.value { before.point.line } else { line },
+      },
+    }
+    :void => Shot { ..before, is_void: true }
+  }
+
+  after == Shot { ..changed, correction_lines: after.correction_lines }
+    and after.correction_lines == before.correction_lines + [line]
+}
+
+// Whether `number` names the shot at `at`, and leaves no doubt.
+spec fn is_end(shots: [Shot], at: Int, source: Source, number: Int) -> Bool {
+  0 <= at < shots.size
+    and age(shots[at], source) == named_age(number, source)
+    and (at == 0 or shots[at - 1].source.serial.number != number)
+    and (at + 1 == shots.size or shots[at + 1].source.serial != shots[at].source.serial)
+}
+
+spec fn suits(change: Change, first: Settings, last: Settings) -> Bool {
+  :reference(reference) = change else return true
+  first.setup() == last.setup() and gives_direction(reference, first)
 }
 
 fn Shot.correct(edit self, line: Size, change: Change) {
@@ -223,6 +276,35 @@ fn Survey.correct(edit self, source: Source, correction: Correction) {
 
   claim every i, before in old @shots {
     if not is_covered(before, source, correction) { @shots[i] == before }
+  }
+
+  // It makes its change, and no other, to every shot that it covers.
+  claim every i, before in old @shots {
+    if succeeds and is_covered(before, source, correction) {
+      is_corrected(before, @shots[i], source.line, correction.change)
+    }
+  }
+
+  // One direction is never given to the shots of two stations.
+  claim if succeeds and correction.change is :reference(_) {
+    every one in old @shots {
+      every other in old @shots {
+        if is_covered(one, source, correction) and is_covered(other, source, correction) {
+          one.settings.setup() == other.settings.setup()
+        }
+      }
+    }
+  }
+
+  // A sound correction is never refused.
+  claim every j, last_shot in old @shots {
+    every i in 0..j + 1 {
+      if is_end(old @shots, i, source, correction.first)
+          and is_end(old @shots, j, source, correction.last)
+          and suits(correction.change, (old @shots)[i].settings, last_shot.settings) {
+        succeeds
+      }
+    }
   }
 
   first = find_shot(@shots, source.serial.back_to(correction.first))
