@@ -116,14 +116,17 @@ fn check_reference(reference: Reference, station: Station?) {
   if reference.target == :mark(from.east, from.north) { fail Refusal.mark_at_station }
 }
 
+spec fn is_waiting(shot: Shot, in_force: Settings) -> Bool {
+  shot.settings.reference is none and shot.settings.setup() == in_force.setup()
+}
+
 fn Survey.orient(edit self, reference: Sourced<Reference>) {
   require reference.line > @settings.setup()
 
   // It reaches the shots that were waiting at this station, and no others.
   claim @shots.size == old @shots.size
   claim every i, before in old @shots {
-    is_waiting = before.settings.reference is none and before.settings.setup() == @settings.setup()
-    if succeeds and is_waiting {
+    if succeeds and is_waiting(before, @settings) {
       @shots[i] == Shot { ..before, settings: Settings { ..before.settings, reference } }
     } else {
       @shots[i] == before
@@ -319,8 +322,56 @@ fn Survey.correct(edit self, source: Source, correction: Correction) {
   for i in first..last + 1 { @shots[i].correct(source.line, correction.change) }
 }
 
+// A message replaces the setting that it gives. The others stay, but a move ends the direction.
+spec fn settings_after(before: Settings, line: Size, message: Message) -> Settings {
+  match message {
+    :units(value) => Settings { ..before, units: Sourced { value, line } }
+    :station(value) => Settings { ..before, station: Sourced { value, line }, reference: none }
+    :reference(value) => Settings { ..before, reference: Sourced { value, line } }
+    :pole(value) | :shot(_, _, some(value)) => Settings { ..before, pole: Sourced { value, line } }
+    :shot(_, _, none) | :correction(_) | :plot(_) => before
+  }
+}
+
+// All that a message does to the settings and the shots.
+spec fn is_applied(before: Survey, after: Survey, source: Source, message: Message) -> Bool {
+  settings = settings_after(before.settings, source.line, message)
+  if after.settings != settings or after.serial != source.serial { return false }
+
+  match message {
+    :shot(value, reading, _) => after.shots
+      == before.shots
+        + [Shot { source, point: Sourced { value, line: source.line }, reading, settings }]
+    :reference(_) => after.shots.size == before.shots.size and every i, shot in before.shots {
+      if is_waiting(shot, settings) {
+        after.shots[i]
+          == Shot { ..shot, settings: Settings { ..shot.settings, reference: settings.reference } }
+      } else {
+        after.shots[i] == shot
+      }
+    }
+    :correction(correction) => after.shots.size == before.shots.size
+      and every i, shot in before.shots {
+        if is_covered(shot, source, correction) {
+          is_corrected(shot, after.shots[i], source.line, correction.change)
+        } else {
+          after.shots[i] == shot
+        }
+      }
+    :units(_) | :station(_) | :pole(_) | :plot(_) => after.shots == before.shots
+  }
+}
+
 fn Survey.apply(edit self, source: Source, message: Message) {
   require source.line > @settings.setup(), source.serial >= @serial
+
+  claim if succeeds { is_applied(old self, self, source, message) }
+  claim if fails { @settings == old @settings and @shots == old @shots }
+  claim match message {
+    :reference(reference) => succeeds == gives_direction(reference, old @settings)
+    :correction(_) => true
+    else => succeeds
+  }
 
   // A shot that has its direction is changed by nothing but a correction.
   claim @shots.size >= old @shots.size
@@ -353,10 +404,38 @@ fn Survey.apply(edit self, source: Source, message: Message) {
   }
 }
 
+// `after` is the first serial from `before` on that has this number.
+spec fn is_next(before: Serial, after: Serial, number: Int) -> Bool {
+  after.number == number
+    and 0 <= (after.round - before.round) * 10_000 + after.number - before.number < 10_000
+}
+
 pub fn is_ignored(line: [u8]) -> Bool { line.trim().is_empty() or line.trim().starts_with("#") }
 
 // Takes the stream's lines in order, numbered from 1.
 pub fn Survey.read_line(edit self, line: Size, bytes: [u8]) {
+  // No message alters what was measured, or where from, or brings a void shot back.
+  claim @shots.size >= old @shots.size
+  claim every i, before in old @shots {
+    after = @shots[i]
+    after.source == before.source
+      and after.reading == before.reading
+      and after.settings.units == before.settings.units
+      and after.settings.station == before.settings.station
+      and (after.is_void or not before.is_void)
+  }
+
+  // A line that's accepted is blank, or a comment, or is read in the units in force and acted on.
+  claim if is_ignored(bytes) {
+    succeeds and self == old self
+  } else if succeeds {
+    bytes.trim().utf8() is some(text)
+      and words.read_block(text) returns block
+      and messages.read_message(block, (old @settings).units?.value) returns message
+      and is_applied(old self, self, Source { line, serial: @serial, text }, message)
+      and is_next(old @serial, @serial, block.number)
+  }
+
   if is_ignored(bytes) { return }
 
   text = bytes.trim().utf8() else fail words.WordError.not_ascii
