@@ -1,7 +1,9 @@
 // Works out what a line's words tell us.
 
 import system
-import ./units { Angle, AngleUnit, Length, LengthUnit, Units, read_angle, read_length }
+import ./units {
+  Angle, AngleUnit, Length, LengthUnit, Units, is_angle, is_length, read_angle, read_length,
+}
 import ./words { Block, Index, MessageNumber }
 
 pub const point_word = 11
@@ -206,7 +208,61 @@ fn read_code(block: Block, in_force: Units?) -> Message {
   }
 }
 
+spec fn is_optional_length(block: Block, index: Index, in_force: Units?, length: Length?) -> Bool {
+  if length is some(known) {
+    is_length(block, index, in_force, known)
+  } else {
+    not block.has(index)
+  }
+}
+
+spec fn is_reference(block: Block, in_force: Units?, reference: Reference) -> Bool {
+  is_angle(block, 21, in_force, reference.circle) and match reference.target {
+    :bearing(bearing) => is_angle(block, 44, in_force, bearing)
+    :mark(east, north) =>
+      is_length(block, 81, in_force, east) and is_length(block, 82, in_force, north)
+  }
+}
+
+spec fn is_name(block: Block, index: Index, name: Str) -> Bool {
+  block.word(index) returns word and word.value == name
+}
+
+// Whether each value comes from the word that README.md gives for it, in the right unit.
+spec fn has_values_of(message: Message, block: Block, in_force: Units?) -> Bool {
+  match message {
+    :station(station) => is_length(block, 84, in_force, station.east)
+      and is_length(block, 85, in_force, station.north)
+      and is_optional_length(block, 86, in_force, station.height)
+      and is_optional_length(block, 88, in_force, station.instrument_height)
+    :reference(reference) => is_reference(block, in_force, reference)
+    :pole(height) => is_length(block, 87, in_force, height)
+    :shot(point, reading, pole) => is_name(block, 11, point)
+      and is_angle(block, 21, in_force, reading.circle)
+      and is_angle(block, 22, in_force, reading.zenith)
+      and is_length(block, 31, in_force, reading.distance)
+      and is_optional_length(block, 87, in_force, pole)
+    :correction(correction) => block.integer(42) returns first
+      and correction.first == first
+      and if block.has(43) {
+        block.integer(43) returns last and correction.last == last
+      } else {
+        correction.last == first
+      }
+      and match correction.change {
+        :pole(height) => is_length(block, 87, in_force, height)
+        :reference(reference) => is_reference(block, in_force, reference)
+        :rename(point) => is_name(block, 11, point)
+        :void => true
+      }
+    :plot(:begin(plot)) => is_name(block, 42, plot)
+    :plot(:close) | :units(_) => true
+  }
+}
+
 pub fn read_message(block: Block, in_force: Units?) -> Message {
+  claim if succeeds { has_values_of(result, block, in_force) }
+
   first = block.words[0].index
   if first == code_word { return read_code(block, in_force) }
   if first != point_word { fail MessageError.unknown_start }

@@ -65,7 +65,25 @@ fn unit_digit(block: Block, index: Index, in_force: u8?) -> u8 {
   in_force else fail ValueError { index, fault: :no_unit }
 }
 
+// Whether word `index` gives this length, by the table of units in README.md.
+pub spec fn is_length(block: Block, index: Index, units: Units?, length: Length) -> Bool {
+  metre = 1_000_000_000
+  foot = 304_800_000
+  block.word(index) returns word
+    and block.integer(index) returns count
+    and match (word.unit, units?.length) {
+      ('0', _) | ('.', some(:metres)) => length.units * 1000 == count * metre
+      ('6', _) => length.units * 10_000 == count * metre
+      ('8', _) => length.units * 100_000 == count * metre
+      ('1', _) | ('.', some(:feet)) => length.units * 1000 == count * foot
+      ('7', _) => length.units * 10_000 == count * foot
+      else => false
+    }
+}
+
 pub fn read_length(block: Block, index: Index, units: Units?) -> Length {
+  claim if succeeds { is_length(block, index, units, result) }
+
   digit = unit_digit(block, index, units?.length.digit)
   scale = nanometres_per_count(digit) else fail ValueError { index, fault: :not_a_length }
   out_of_range = ValueError { index, fault: :out_of_range }
@@ -81,7 +99,27 @@ fn tenths_of_seconds(digits: Int) -> Int? {
   (digits / 100_000 * 60 + minutes) * 600 + tenths
 }
 
+// The same for an angle.
+pub spec fn is_angle(block: Block, index: Index, units: Units?, angle: Angle) -> Bool {
+  block.word(index) returns word
+    and block.integer(index) returns count
+    and match (word.unit, units?.angle) {
+      ('2', _) | ('.', some(:gon)) => angle * 400 * 100_000 == count * full_turn
+      ('3', _) | ('.', some(:degrees)) => angle * 360 * 100_000 == count * full_turn
+      ('5', _) | ('.', some(:mil)) => angle * 6400 * 10_000 == count * full_turn
+      ('4', _) | ('.', some(:sexagesimal)) => {
+        (degrees, minutes, tenths) = (count / 100_000, count % 100_000 / 1000, count % 1000)
+        minutes < 60
+          and tenths < 600
+          and angle * 360 * 36_000 == (degrees * 36_000 + minutes * 600 + tenths) * full_turn
+      }
+      else => false
+    }
+}
+
 pub fn read_angle(block: Block, index: Index, units: Units?) -> Angle {
+  claim if succeeds { is_angle(block, index, units, result) }
+
   digit = unit_digit(block, index, units?.angle.digit)
   unit = AngleUnit.all.first_where(known => known.digit == digit)
     else fail ValueError { index, fault: :not_an_angle }
