@@ -90,10 +90,18 @@ fn allow_only(block: Block, allowed: [Index]) {
   }
 }
 
+fn check_name(block: Block, index: Index) {
+  if block.word(index).is_negative { fail MessageError.negative(index) }
+}
+
 fn read_name(block: Block, index: Index) -> Text {
-  word = block.word(index)
-  if word.is_negative { fail MessageError.negative(index) }
-  word.value
+  check_name(block, index)
+  block.word(index).value
+}
+
+fn read_keyword(block: Block, index: Index) -> Str {
+  check_name(block, index)
+  block.keyword(index)
 }
 
 fn read_optional_length(block: Block, index: Index, in_force: Units?) -> Length? {
@@ -102,8 +110,8 @@ fn read_optional_length(block: Block, index: Index, in_force: Units?) -> Length?
 
 fn read_units(block: Block) -> Units {
   allow_only(block, [first_argument_word, second_argument_word])
-  length_name = block.keyword(first_argument_word)
-  angle_name = block.keyword(second_argument_word)
+  length_name = read_keyword(block, first_argument_word)
+  angle_name = read_keyword(block, second_argument_word)
   length = LengthUnit.all.first_where(unit => unit.keyword == length_name)
     else fail MessageError.unknown_unit(length_name)
   angle = AngleUnit.all.first_where(unit => unit.keyword == angle_name)
@@ -118,6 +126,7 @@ fn read_station(block: Block, in_force: Units?) -> Station {
     station_height_word,
     instrument_height_word,
   ])
+  check_name(block, point_word)
   Station {
     east: read_length(block, station_east_word, in_force),
     north: read_length(block, station_north_word, in_force),
@@ -170,7 +179,7 @@ fn read_correction(block: Block, change: Change) -> Message {
 }
 
 fn read_code(block: Block, in_force: Units?) -> Message {
-  match block.keyword(code_word) {
+  match read_keyword(block, code_word) {
     "UNITS" => :units(read_units(block))
     "REF" => {
       allow_only(block, target_words(block) + [circle_word])

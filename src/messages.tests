@@ -93,3 +93,15 @@ test "what can't be understood is refused" {
   expect message("410001+UNITS 42....+GON 43....+M") fails MessageError.unknown_unit("GON")
   expect message("870001+00001500") fails MessageError.unknown_start
 }
+
+test "no name has a minus sign, whether it's a station's, a code's, a unit's or a plot's" {
+  (line, index) = each(
+    ("110001-S1 84....+01000000 85....+02000000", 11),
+    ("410001-CLOSE", 41),
+    ("410001+UNITS 42....-M 43....+GON", 42),
+    ("410001+UNITS 42....+M 43....-GON", 43),
+    ("410001+BEGIN 42....-12", 42),
+    ("410002+RENAME 42....+00000001 11....-7", 11),
+  )
+  expect message(line) fails MessageError.negative(index)
+}
