@@ -5,6 +5,9 @@ import ./streams { begin, close, correction, metres, pole, reference, shot, stat
 const header = "point,east,north,height,status,plot,corner,outline,repeats_line,line,"
   + "units_line,station_line,reference_line,pole_line,correction_lines,message\n"
 
+const advice =
+  "survey: nothing was written. Mend each line above, or put # before it to leave it out\n"
+
 fn with_tool(scene: fn()) { scenarios.run(main, autostart: false, scene) }
 fn decode(messages: [Text]) -> CommandResult { run_command("-", input: stream(messages)) }
 
@@ -58,6 +61,40 @@ test "damaged messages are all listed, and no table is written" with scenarios {
 
           """,
       }
+  })
+}
+
+test "a line that's refused says why" with scenarios {
+  (line, why) = each(
+    ("11NNNN+é", "the line has a character that isn't printable ASCII"),
+    ("41NNNN+POLE 87", "the word in position 2 is damaged"),
+    ("41....+CLOSE", "the first word has no four-digit message number"),
+    ("41NNNN+CLOSE 41....+CLOSE", "word 41 comes twice"),
+    ("41NNNN+POLE", "word 87 is missing"),
+    ("87NNNN+00001500", "a message begins with word 11 or word 41"),
+    ("41NNNN+UNITS 42....+M 43....+FT", "FT isn't a unit that can go there"),
+    ("41NNNN+CLOSE 42....+A", "word 42 doesn't belong in this message"),
+    ("41NNNN+BEGIN 42....-A", "word 42 can't be negative"),
+    ("41NNNN+VOID 42....-00000001", "word 42 should be a message number, from 0 to 9999"),
+    ("41NNNN+POLE 87....+00001500", "word 87 has no unit, and no UNITS message came before it"),
+    ("41NNNN+POLE 87...2+00001500", "word 87 doesn't have a unit of length"),
+    ("41NNNN+REF 21...2+00000000 44...0+00000000", "word 44 doesn't have a unit of angle"),
+    ("41NNNN+REF 21...2+00000000 44...2+40000001", "word 44 is out of range"),
+  )
+  with_tool(() => {
+    expect decode([station(0, 0), reference(0), shot("1"), line])
+      == CommandResult { exit_code: 2, stderr: "line 4: {why}\n{advice}" }
+  })
+}
+
+test "a byte that isn't text is refused in a message, and passed over in a comment" with scenarios {
+  with_tool(() => {
+    day = stream([station(0, 0), reference(0), shot("1")])
+    write_file("day.gsi", concat([day, "# ", [0xff], "\n410004+VOID", [0xff], "\n"]))
+    expect run_command("day.gsi") == CommandResult {
+      exit_code: 2,
+      stderr: "line 5: the line has a character that isn't printable ASCII\n{advice}",
+    }
   })
 }
 

@@ -105,3 +105,79 @@ test "no name has a minus sign, whether it's a station's, a code's, a unit's or 
   )
   expect message(line) fails MessageError.negative(index)
 }
+
+// A message of each kind, with the words that it can't do without and the others that it may have.
+data Form { line: Text, optional: List<Int> = [] }
+
+const forms: List<Form> = [
+  Form { line: "410009+UNITS 42....+FT 43....+MIL" },
+  Form { line: "110009+S 84....+00001000 85....+00002000", optional: [86, 88] },
+  Form { line: "410009+REF 21....+00001000 44....+00002000" },
+  Form { line: "410009+REF 21....+00001000 81....+00002000 82....+00003000" },
+  Form { line: "410009+POLE 87....+00001000" },
+  Form { line: shot, optional: [32, 33, 81, 82, 83, 87] },
+  Form { line: "410009+BEGIN 42....+A" },
+  Form { line: "410009+CLOSE" },
+  Form { line: "410009+FIXPOLE 42....+00000001 87....+00001000", optional: [43] },
+  Form { line: "410009+FIXREF 42....+00000001 21....+00001000 44....+00002000", optional: [43] },
+  Form {
+    line: "410009+FIXREF 42....+00000001 21....+00001000 81....+00002000 82....+00003000",
+    optional: [43],
+  },
+  Form { line: "410009+RENAME 42....+00000001 11....+7" },
+  Form { line: "410009+VOID 42....+00000001", optional: [43] },
+]
+
+fn understood(line: Str) -> Message? {
+  message(line) catch _ { return none }
+}
+
+test "a message takes its own words and the remarks, and no others" {
+  form = each(forms)
+  plain = message(form.line)
+  for index in 0..=99 {
+    longer = understood("{form.line} {index.zero_pad(2)}....+00000005")
+    if index is 12..=19 | 51..=59 | 71..=79 {
+      expect longer == plain
+    } else if not form.optional.has(index) {
+      expect longer is none
+    } else {
+      expect longer is some(meaning) and (meaning == plain) == (index is 32 | 33 | 81..=83)
+    }
+  }
+}
+
+test "a message that has lost a word that it needs is refused" {
+  parts = each(forms).line.words().list()
+  for lost in parts {
+    expect understood(parts.filter(part => part != lost).join(" ")) is none
+  }
+}
+
+test "a message that has lost a character is refused, unless that only shortens a name" {
+  line = each(forms).line
+  for at in 0..line.size {
+    damaged = line[..at] + line[at + 1..]
+    if line == shot and 7 <= at < 10 {
+      expect message(damaged) == :shot(damaged[7..9], reading, none)
+    } else {
+      expect understood(damaged) is none
+    }
+  }
+}
+
+test "two messages that have run together are refused" {
+  expect understood(each(forms).line + each("", " ") + each(forms).line) is none
+}
+
+test "each unit's name" {
+  (length_name, length) = each(("M", LengthUnit.metres), ("FT", LengthUnit.feet))
+  (angle_name, angle) = each(
+    ("GON", AngleUnit.gon),
+    ("DEG", AngleUnit.degrees),
+    ("DMS", AngleUnit.sexagesimal),
+    ("MIL", AngleUnit.mil),
+  )
+  expect message("410001+UNITS 42....+{length_name} 43....+{angle_name}")
+    == :units(Units { length, angle })
+}

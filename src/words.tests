@@ -28,6 +28,8 @@ test "a damaged word is refused" {
     "87..1+00001500",
     "8x..10+00001500",
     "87.x10+00001500",
+    "87..10 00001500",
+    "87..10=00001500",
     "87..10+000015000",
     "71....+X87..10+00001500",
   )
