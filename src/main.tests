@@ -1,5 +1,6 @@
 import server/scenarios { CommandResult, check_all_or_nothing, read_file, run_command, write_file }
-import ./model { Name, Small, Step }
+import ./days { Angle, Direction, Length, Line, Place, Sight, Step, Units }
+import ./model
 import ./streams { begin, close, correction, metres, pole, reference, shot, station, stream }
 
 const header = "point,east,north,height,status,plot,corner,outline,repeats_line,line,"
@@ -210,23 +211,61 @@ test "whatever fails, the upload is the old one or the new one" with scenarios {
   )
 }
 
-// Each step is followed by a shot, so that even a short day shows what its steps did.
-test "any day's table and upload agree with the model" (
-  starts_set_up: Bool,
-  day: List<(Step, Name, Small, Small)>,
-) with scenarios {
-  var steps: List<Step> = [:units(false)]
-  if starts_set_up { steps += [:move(100, 200), :orient(30), :pole(2)] }
-  for (step, name, circle, zenith) in day { steps += [step, :shoot(name, circle, zenith, 25)] }
+// Does as a user is told to: puts # before each line that's refused, and runs the command again.
+fn check_against_model(take day: List<Line>) {
+  loop {
+    run = run_command("- --upload up.gsi", input: days.stream(day))
+    refused = List.filled_by(day.size, at => model.refusal(day, at))
+    if refused.all(why => why is none) { return check_output(run, model.output(day)) }
 
-  input = stream(List.filled_by(steps.size, at => model.message(steps, at)))
-  rows = model.rows(steps)
-  with_tool(() => {
-    run = run_command("- --upload up.gsi", input: input)
-    expect (run.exit_code == 2) == rows.is_empty()
-    if rows.is_empty() { return }
-    expect streams.columns(run.stdout, "point east north height") == rows.map(row => row.cells())
-    expect read_file("up.gsi") == model.upload(rows)
-    expect run.stderr.count("repeats the number") == rows.count(row => row.is_repeat(rows))
-  })
+    var stderr = ""
+    for at, refusal in refused {
+      why = refusal else continue
+      stderr.add("line {at + 1}: {why}\n")
+      day[at].step = :comment
+    }
+
+    expect run == CommandResult { exit_code: 2, stderr: stderr + advice }
+    expect read_file("up.gsi") is none
+  }
+}
+
+fn check_output(run: CommandResult, expected: model.Output) {
+  if expected.rows.is_empty() {
+    expect run == CommandResult { exit_code: 2, stderr: "survey: the stream has no shots\n" }
+    return
+  }
+
+  expect run.stdout == header + expected.rows
+  expect run.stderr == expected.warnings
+  expect run.exit_code == if expected.warnings.is_empty() { 0 } else { 1 }
+  expect read_file("up.gsi") == expected.upload
+}
+
+fn setting_up() -> List<Step> {
+  [
+    :units(Units { is_feet: false, angle: :gon }),
+    :move(Place {
+      east: Length { size: 100 },
+      north: Length { size: 200 },
+      height: Length { size: 50 },
+      instrument: Length { size: 1 },
+    }),
+    :orient(Direction { circle: Angle { size: 10 }, target: :bearing(Angle { size: 30 }) }),
+    :pole(Length { size: 2 }),
+  ]
+}
+
+// Most steps are followed by a shot, so that even a short day shows what its steps did.
+test "any day's table, warnings and upload agree with the model" (
+  starts_set_up: Bool,
+  generated: List<(Step, Sight?)>,
+) with scenarios {
+  var steps = if starts_set_up { setting_up() } else { List<Step>() }
+  for (step, sight) in generated {
+    steps.push(step)
+    if sight is some(taken) { steps.push(:shoot(taken)) }
+  }
+
+  with_tool(() => check_against_model(days.from_steps(steps)))
 }

@@ -1,145 +1,225 @@
 // A slow model of the rules, which calls none of the decoder. It keeps no state: for each shot, it
-// searches the whole day for the messages that bear on it.
+// searches the whole day for the messages that bear on it. An `at` is a line's index, from 0.
 
 import math { pi }
-import ./streams { correction, gon, metres }
+import ./days { Direction, Fix, Length, Line, Name, Step, units_at }
 
-pub type Small = Int where 0 <= it <= 399
+fn indexes(day: [Line]) -> List<Int> { List.filled_by(day.size, at => at) }
 
-pub table Name | spelling: Str {
-  seven        | "7"
-  padded       | "07"
-  lettered     | "7A"
-  eight        | "8"
+fn latest(day: [Line], at: Int, is_wanted: fn(Step) -> Bool) -> Int? {
+  day[..=at].find_last_where(line => is_wanted(line.step))
 }
 
-pub type Fix = pole(Small) | rename(Name) | void
+fn last_move(day: [Line], at: Int) -> Int? { latest(day, at, step => step is :move(_)) }
 
-// A fix picks its ends from among the shots before it.
-pub type Step =
-  | units(is_feet: Bool)
-  | move(east: Small, north: Small)
-  | orient(Small)
-  | pole(Small)
-  | shoot(Name, circle: Small, zenith: Small, distance: Small)
-  | fix(Fix, one_end: u8, other_end: u8)
-
-fn picked_shot(before: [Step], pick: u8) -> Int? {
-  shots = List.filled_by(before.size, i => i).filter(i => before[i] is :shoot(_, _, _, _))
-  if shots.is_empty() { none } else { shots[Int(pick) % shots.size] }
+fn named_shot(day: [Line], at: Int, number: Int) -> Int? {
+  day[..at].find_where(line => line.number == number and line.step is :shoot(_))
 }
 
-fn cover(steps: [Step], at: Int) -> (Int, Int)? {
-  :fix(fix, one_end, other_end) = steps[at] else return none
-  one = try picked_shot(steps[..at], one_end)
-  other = if fix is :rename(_) { one } else { try picked_shot(steps[..at], other_end) }
-  (min(one, other), max(one, other))
+fn nanometres(day: [Line], at: Int, length: Length) -> Int { length.nanometres(units_at(day, at)) }
+
+fn direction_of(step: Step) -> Direction? {
+  if step is :orient(direction) | :fix(:direction(direction), _, _) { direction } else { none }
 }
 
-fn last_move(steps: [Step], at: Int) -> Int? { steps[..at].find_last_where(s => s is :move(_, _)) }
-
-// A direction with no station, or a fix with no shot, would be refused, and becomes a comment.
-pub fn message(steps: [Step], at: Int) -> Text {
-  match steps[at] {
-    :units(is_feet) => "41NNNN+UNITS 42....+{if is_feet { "FT" } else { "M" }} 43....+GON"
-    :move(east, north) => streams.station(east, north)
-    :orient(bearing) => if last_move(steps, at) is none { "#" } else { streams.reference(bearing) }
-    :pole(height) => streams.pole(height)
-    :shoot(name, circle, zenith, distance) =>
-      streams.shot(name.spelling, circle, distance, zenith).replace("31...0", "31....")
-    :fix(fix, _, _) => {
-      (first, last) = cover(steps, at) else return "#"
-      match fix {
-        :pole(height) => correction("FIXPOLE", first + 1, last + 1, metres(87, height))
-        :rename(name) => correction("RENAME", first + 1, rest: "11....+{name.spelling}")
-        :void => correction("VOID", first + 1, last + 1)
-      }
-    }
+fn pole_of(step: Step) -> Length? {
+  match step {
+    :pole(height) | :fix(:pole(height), _, _) => height
+    :shoot(sight) => sight.pole
+    else => none
   }
 }
 
-fn direction(steps: [Step], at: Int) -> Int? {
-  var found: Int? = none
-  for i, step in steps {
-    if step is :orient(bearing) and last_move(steps, i) == last_move(steps, at) {
-      if i < at or found is none { found = bearing }
+// How far east and north of a station a direction's mark is.
+fn way_to_mark(day: [Line], move_at: Int, direction_at: Int) -> (Int, Int)? {
+  :move(place) = day[move_at].step else panic("it's a move")
+  some(:mark(east, north)) = direction_of(day[direction_at].step)?.target else return none
+  (
+    nanometres(day, direction_at, east) - nanometres(day, move_at, place.east),
+    nanometres(day, direction_at, north) - nanometres(day, move_at, place.north),
+  )
+}
+
+fn direction_refusal(day: [Line], move_at: Int?, direction_at: Int) -> Text? {
+  known = move_at else return "a reference direction needs a station"
+  if way_to_mark(day, known, direction_at) != (0, 0) { return none }
+  "the reference mark is at the station, so it gives no direction"
+}
+
+pub fn refusal(day: [Line], at: Int) -> Text? {
+  if day[at].step is :orient(_) { return direction_refusal(day, last_move(day, at), at) }
+  :fix(fix, first, last) = day[at].step else return none
+
+  var ends = List<Int>()
+  for number in [first, last] {
+    end = named_shot(day, at, number)
+      else return "counting back from this message's number, {number} isn't a shot"
+    ends.push(end)
+  }
+
+  if ends[0] > ends[1] { return "the correction's first shot comes after its last" }
+  if fix is not :direction(_) { return none }
+  if day[ends[0]..ends[1]].any(line => line.step is :move(_)) {
+    return "one direction can't cover shots from before and after a move"
+  }
+
+  direction_refusal(day, last_move(day, ends[0]), at)
+}
+
+// The rest is for a day in which nothing is refused.
+
+fn fixes_of(day: [Line], at: Int) -> List<(Int, Fix)> {
+  indexes(day).filter_map(i => {
+    :fix(fix, first, last) = day[i].step else return none
+    if (try named_shot(day, i, first)) <= at <= (try named_shot(day, i, last)) {
+      (i, fix)
+    } else {
+      none
     }
+  })
+}
+
+// Where a shot's settings come from.
+data Sources { units: Int?, move: Int?, direction: Int?, pole: Int? }
+
+fn sources_of(day: [Line], at: Int, fixes: [(Int, Fix)]) -> Sources {
+  move = last_move(day, at)
+  at_station = indexes(day).filter(i => day[i].step is :orient(_) and last_move(day, i) == move)
+  Sources {
+    units: latest(day, at, step => step is :units(_)),
+    move,
+    direction: fixes.last_where(((_, fix)) => fix is :direction(_)).map(((i, _)) => i)
+      else at_station.filter(i => i < at).max()
+      else at_station.min(),
+    pole: fixes.last_where(((_, fix)) => fix is :pole(_)).map(((i, _)) => i)
+      else latest(day, at, step => step is not :fix(_, _, _) and pole_of(step) is not none),
+  }
+}
+
+// A tie goes to the even millimetre.
+fn millimetres(origin: Int, offset: F64) -> Int {
+  total = origin + (offset.round().to_int() else panic("it's small"))
+  (below, rest) = (total.floor_div(1_000_000), total.floor_mod(1_000_000))
+  if rest > 500_000 or (rest == 500_000 and below % 2 != 0) { below + 1 } else { below }
+}
+
+// Its angles run anticlockwise from east, and up from the horizon, unlike the decoder's.
+fn coordinates(day: [Line], at: Int, move_at: Int, direction_at: Int, pole_at: Int?) -> List<Int> {
+  :shoot(sight) = day[at].step else panic("it's a shot")
+  :move(place) = day[move_at].step else panic("it's a move")
+  direction = direction_of(day[direction_at].step) else panic("it's a direction")
+  sighted = match direction.target {
+    :bearing(bearing) => pi / 2.0 - bearing.radians(units_at(day, direction_at))
+    :mark(_, _) => {
+      (east, north) = way_to_mark(day, move_at, direction_at) else panic("it's a mark")
+      F64(north).atan2(F64(east))
+    }
+  }
+
+  units = units_at(day, at)
+  from_east =
+    sighted + direction.circle.radians(units_at(day, direction_at)) - sight.circle.radians(units)
+  elevation = pi / 2.0 - sight.zenith.radians(units)
+  slope = F64(sight.distance.nanometres(units))
+  var found: List<Int> = [
+    millimetres(nanometres(day, move_at, place.east), slope * elevation.cos() * from_east.cos()),
+    millimetres(nanometres(day, move_at, place.north), slope * elevation.cos() * from_east.sin()),
+  ]
+  if place.height is some(ground) and place.instrument is some(above) and pole_at is some(i) {
+    pole = nanometres(day, i, pole_of(day[i].step) else panic("it's a pole height"))
+    level = nanometres(day, move_at, ground) + nanometres(day, move_at, above) - pole
+    found.push(millimetres(level, slope * elevation.sin()))
   }
 
   found
 }
 
-fn millimetres(length: F64) -> Int { (length * 1000.0).round().to_int() else panic("it's small") }
-
-fn coordinates(steps: [Step], at: Int, pole: Int?) -> List<Int> {
-  :shoot(_, circle, zenith, distance) = steps[at] else panic("only shots are placed")
-  some(:move(east, north)) = steps[..at].last_where(s => s is :move(_, _)) else return []
-  bearing = direction(steps, at) else return []
-  if distance == 0 { return [] }
-
-  is_feet = steps[..at].last_where(s => s is :units(_)) is some(:units(true))
-  slope = F64(distance) * if is_feet { 0.3048 } else { 1.0 }
-  elevation = F64(100 - zenith) * pi / 200.0
-  from_east = F64(100 - bearing - circle) * pi / 200.0
-  var found: List<F64> = [
-    F64(east) + slope * elevation.cos() * from_east.cos(),
-    F64(north) + slope * elevation.cos() * from_east.sin(),
-  ]
-  if pole is some(height) { found.push(F64(50 + 2 - height) + slope * elevation.sin()) }
-  found.map(length => millimetres(length))
+// `millimetres` has the east, north and height, as far as they're known.
+data Row {
+  at: Int,
+  point: Name,
+  named_at: Int,
+  is_void: Bool,
+  lack: Text? = none,
+  millimetres: List<Int> = [],
+  sources: Sources,
+  fixed_at: List<Int>,
 }
 
-// `millimetres` has the east, north and height, as far as they're known.
-pub data Row { point: Text, named_at: Int, is_void: Bool, millimetres: List<Int> }
+fn row_of(day: [Line], at: Int) -> Row? {
+  :shoot(sight) = day[at].step else return none
+  fixes = fixes_of(day, at)
+  var row = Row {
+    at,
+    point: sight.name,
+    named_at: at,
+    is_void: fixes.any(((_, fix)) => fix is :void),
+    sources: sources_of(day, at, fixes),
+    fixed_at: fixes.map(((i, _)) => i),
+  }
 
-fn row(steps: [Step], at: Int) -> Row? {
-  :shoot(name, _, _, _) = steps[at] else return none
-  var point = name, named_at = at, is_void = false, pole: Int? = none
-  for i, step in steps {
-    if step is :pole(height) and i < at { pole = height }
-    if step is :fix(fix, _, _) and cover(steps, i) is some((first, last)) and first <= at <= last {
-      match fix {
-        :pole(height) => pole = height
-        :rename(other) => if other != point {
-          point = other
-          named_at = i
-        }
-        :void => is_void = true
-      }
+  for (i, fix) in fixes {
+    if fix is :rename(name) and name != row.point {
+      row.point = name
+      row.named_at = i
     }
   }
 
-  Row {
-    point: point.spelling,
-    named_at,
-    is_void,
-    millimetres: if is_void { [] } else { coordinates(steps, at, pole) },
-  }
+  if row.is_void { return row }
+  move_at = row.sources.move else return Row { ..row, lack: "no station came before it" }
+  direction_at = row.sources.direction
+    else return Row { ..row, lack: "no reference direction was recorded at its station" }
+  if sight.distance.size == 0 { return Row { ..row, lack: "its distance wasn't measured" } }
+  Row { ..row, millimetres: coordinates(day, at, move_at, direction_at, row.sources.pole) }
 }
 
-pub fn rows(steps: [Step]) -> List<Row> {
-  List.filled_by(steps.size, i => i).filter_map(at => row(steps, at))
+fn Row.repeats(self, rows: [Row]) -> Int? {
+  if @is_void { return none }
+  rivals = rows.filter(other => other.point == @point and not other.is_void)
+  rivals.map(other => other.named_at).filter(at => at < @named_at).min()
 }
 
-pub fn Row.is_repeat(self, all: [Row]) -> Bool {
-  not @is_void
-    and all.any(other => other.point == @point and not other.is_void and other.named_at < @named_at)
-}
+fn line_of(at: Int?) -> Text { at.map(known => "{known + 1}") else "" }
 
-pub fn Row.cells(self) -> Text {
-  var text = copy @point
+fn Row.csv(self, day: [Line], rows: [Row]) -> Text {
+  var cells: List<Text> = [@point.spelling]
   for i in 0..3 {
-    text.add("|")
-    if @millimetres.get(i) is some(count) { text.add((F64(count) / 1000.0).to_fixed(3)) }
+    cells.push(@millimetres.get(i).map(count => (F64(count) / 1000.0).to_fixed(3)) else "")
   }
 
-  text
+  cells.push(if @is_void { "void" } else if @lack is none { "placed" } else { "unplaced" })
+  cells.push(",,")
+  lines: List<Int?> = [
+    @repeats(rows),
+    @at,
+    @sources.units,
+    @sources.move,
+    @sources.direction,
+    @sources.pole,
+  ]
+  cells += lines.map(at => line_of(at))
+  cells.push(@fixed_at.map(at => line_of(at)).join(" "))
+  cells.push(days.message(day, @at))
+  cells.join(",") + "\n"
 }
 
-pub fn upload(all: [Row]) -> Text {
+fn warnings(rows: [Row], at: Int) -> List<Text> {
+  var texts = List<Text>()
+  if rows.first_where(row => row.at == at) is some(row) {
+    point = row.point.spelling
+    if row.lack is some(lack) { texts.push("point {point} is unplaced: {lack}") }
+    if row.repeats(rows) is some(first) {
+      texts.push("point {point} repeats the number from line {first + 1}, which keeps it")
+    }
+  }
+
+  texts.map(text => "line {at + 1}: {text}\n")
+}
+
+fn upload(rows: [Row]) -> Text {
   var text = ""
-  for at, wanted in all.filter(r => not r.millimetres.is_empty() and not r.is_repeat(all)) {
-    text.add("11{(at + 1).zero_pad(4)}+{wanted.point}")
+  for at, wanted in rows.filter(r => not r.millimetres.is_empty() and r.repeats(rows) is none) {
+    text.add("11{(at + 1).zero_pad(4)}+{wanted.point.spelling}")
     for i, count in wanted.millimetres {
       text.add(" {81 + i}..10{if count < 0 { "-" } else { "+" }}{count.abs().zero_pad(8)}")
     }
@@ -148,4 +228,16 @@ pub fn upload(all: [Row]) -> Text {
   }
 
   text
+}
+
+// `rows` is the table without its header.
+pub data Output { rows: Text, warnings: Text, upload: Text }
+
+pub fn output(day: [Line]) -> Output {
+  rows = indexes(day).filter_map(at => row_of(day, at))
+  Output {
+    rows: rows.map(row => row.csv(day, rows)).join(""),
+    warnings: indexes(day).flat_map(at => warnings(rows, at)).join(""),
+    upload: upload(rows),
+  }
 }
