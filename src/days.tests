@@ -87,6 +87,8 @@ pub type Step =
   | pole(Length)
   | shoot(Sight)
   | fix(Fix, first: Int, last: Int)
+  | begin(Name)
+  | close
   | comment
 
 pub data Line { number: Int, step: Step }
@@ -162,6 +164,8 @@ pub fn message(day: [Line], at: Int) -> Text {
         :void => "41{number}+VOID {ends}"
       }
     }
+    :begin(plot) => "41{number}+BEGIN 42....+{plot.spelling}"
+    :close => "41{number}+CLOSE"
     :comment => "# left out"
   }
 }

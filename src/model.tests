@@ -179,6 +179,31 @@ fn Row.repeats(self, rows: [Row]) -> Int? {
   rivals.map(other => other.named_at).filter(at => at < @named_at).min()
 }
 
+fn is_plot_code(step: Step) -> Bool { step is :begin(_) | :close }
+
+data Outline { plot: Name, corners: List<Int>, state: Text = "closed", problem: Text? = none }
+
+fn outline_from(day: [Line], rows: [Row], at: Int) -> Outline? {
+  :begin(plot) = day[at].step else return none
+  end = indexes(day).first_where(i => i > at and is_plot_code(day[i].step)) else day.size
+  corners = rows.filter(row => at < row.at < end and not row.is_void)
+  whole = Outline { plot, corners: corners.map(row => row.at) }
+  if end == day.size or day[end].step is not :close {
+    Outline { ..whole, state: "open", problem: "is never closed" }
+  } else if corners.size <= 2 {
+    Outline { ..whole, state: "incomplete", problem: "has fewer than 3 corners" }
+  } else if corners.any(row => row.millimetres.is_empty()) {
+    Outline { ..whole, state: "incomplete", problem: "has an unplaced corner" }
+  } else {
+    whole
+  }
+}
+
+fn Row.plot_cells(self, day: [Line], rows: [Row]) -> Text? {
+  outline = try outline_from(day, rows, try latest(day, @at, is_plot_code))
+  "{outline.plot.spelling},{(try outline.corners.find(@at)) + 1},{outline.state}"
+}
+
 fn line_of(at: Int?) -> Text { at.map(known => "{known + 1}") else "" }
 
 fn Row.csv(self, day: [Line], rows: [Row]) -> Text {
@@ -188,7 +213,7 @@ fn Row.csv(self, day: [Line], rows: [Row]) -> Text {
   }
 
   cells.push(if @is_void { "void" } else if @lack is none { "placed" } else { "unplaced" })
-  cells.push(",,")
+  cells.push(@plot_cells(day, rows) else ",,")
   lines: List<Int?> = [
     @repeats(rows),
     @at,
@@ -203,7 +228,7 @@ fn Row.csv(self, day: [Line], rows: [Row]) -> Text {
   cells.join(",") + "\n"
 }
 
-fn warnings(rows: [Row], at: Int) -> List<Text> {
+fn warnings(day: [Line], rows: [Row], at: Int) -> List<Text> {
   var texts = List<Text>()
   if rows.first_where(row => row.at == at) is some(row) {
     point = row.point.spelling
@@ -211,6 +236,20 @@ fn warnings(rows: [Row], at: Int) -> List<Text> {
     if row.repeats(rows) is some(first) {
       texts.push("point {point} repeats the number from line {first + 1}, which keeps it")
     }
+  }
+
+  if outline_from(day, rows, at) is some(outline) {
+    plot = outline.plot.spelling
+    if day[..at].find_where(line => line.step == :begin(outline.plot)) is some(first) {
+      texts.push("plot {plot} repeats the name from line {first + 1}")
+    }
+
+    if outline.problem is some(problem) { texts.push("plot {plot} {problem}") }
+  }
+
+  if day[at].step is :close
+      and day[..at].last_where(line => is_plot_code(line.step))?.step is not some(:begin(_)) {
+    texts.push("there's no open plot to close")
   }
 
   texts.map(text => "line {at + 1}: {text}\n")
@@ -237,7 +276,7 @@ pub fn output(day: [Line]) -> Output {
   rows = indexes(day).filter_map(at => row_of(day, at))
   Output {
     rows: rows.map(row => row.csv(day, rows)).join(""),
-    warnings: indexes(day).flat_map(at => warnings(rows, at)).join(""),
+    warnings: indexes(day).flat_map(at => warnings(day, rows, at)).join(""),
     upload: upload(rows),
   }
 }
