@@ -78,6 +78,9 @@ pub data Direction { circle: Angle, target: Target }
 pub data Sight { name: Name, circle: Angle, zenith: Angle, distance: Length, pole: Length? }
 pub type Fix = pole(Length) | direction(Direction) | rename(Name) | void
 
+// What happens to the message numbers at a comment.
+pub type Jump = new_job | repeat_last | lose_one | near_the_end
+
 // In a generated step, a fix's ends pick from the shots before it. In a day, they're message
 // numbers.
 pub type Step =
@@ -89,7 +92,7 @@ pub type Step =
   | fix(Fix, first: Int, last: Int)
   | begin(Name)
   | close
-  | comment
+  | comment(Jump?)
 
 pub data Line { number: Int, step: Step }
 
@@ -102,8 +105,8 @@ fn with_ends(fix: Fix, one: Int, other: Int, before: [Line]) -> Step {
 }
 
 pub fn from_steps(steps: [Step]) -> List<Line> {
-  var day = List<Line>()
-  for at, step in steps {
+  var day = List<Line>(), next = 1
+  for step in steps {
     sent: Step = match step {
       :fix(fix, one, other) => with_ends(fix, one, other, day)
       :shoot(sight) =>
@@ -111,7 +114,14 @@ pub fn from_steps(steps: [Step]) -> List<Line> {
       else => step
     }
 
-    day.push(Line { number: at + 1, step: sent })
+    day.push(Line { number: next.floor_mod(10_000), step: sent })
+    next = match step {
+      :comment(none) => next
+      :comment(some(:new_job)) => 1
+      :comment(some(:repeat_last)) => next - 1
+      :comment(some(:near_the_end)) => 9998
+      else => next + 1
+    }
   }
 
   day
@@ -166,7 +176,7 @@ pub fn message(day: [Line], at: Int) -> Text {
     }
     :begin(plot) => "41{number}+BEGIN 42....+{plot.spelling}"
     :close => "41{number}+CLOSE"
-    :comment => "# left out"
+    :comment(_) => "# left out"
   }
 }
 

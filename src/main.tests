@@ -222,7 +222,7 @@ fn check_against_model(take day: List<Line>) {
     for at, refusal in refused {
       why = refusal else continue
       stderr.add("line {at + 1}: {why}\n")
-      day[at].step = :comment
+      day[at].step = :comment(none)
     }
 
     expect run == CommandResult { exit_code: 2, stderr: stderr + advice }

@@ -12,8 +12,17 @@ fn latest(day: [Line], at: Int, is_wanted: fn(Step) -> Bool) -> Int? {
 
 fn last_move(day: [Line], at: Int) -> Int? { latest(day, at, step => step is :move(_)) }
 
+// Counts back one message at a time, and through any that were lost.
 fn named_shot(day: [Line], at: Int, number: Int) -> Int? {
-  day[..at].find_where(line => line.number == number and line.step is :shoot(_))
+  var later = day[at].number, left = (later - number).floor_mod(10_000)
+  for i in reverse 0..at {
+    if day[i].step is :comment(_) { continue }
+    left -= (later - day[i].number).floor_mod(10_000)
+    later = day[i].number
+    if left == 0 and day[i].step is :shoot(_) { return i }
+  }
+
+  none
 }
 
 fn nanometres(day: [Line], at: Int, length: Length) -> Int { length.nanometres(units_at(day, at)) }
@@ -54,6 +63,10 @@ pub fn refusal(day: [Line], at: Int) -> Text? {
   for number in [first, last] {
     end = named_shot(day, at, number)
       else return "counting back from this message's number, {number} isn't a shot"
+    if day[..end].last_where(line => line.step is :shoot(_))?.number == number {
+      return "two shots in a row have the message number {number}"
+    }
+
     ends.push(end)
   }
 
