@@ -1,7 +1,7 @@
 // What became of each shot, once the whole stream has been read.
 
 import ./placing { Placement }
-import ./survey { Shot }
+import ./survey { Shot, Survey }
 
 pub data Corner {
   shot: read Shot,
@@ -76,4 +76,14 @@ pub fn Corner.warnings(self) -> List<Warning> {
   }
 
   texts.map(text => Warning { line: @shot.source.line, text })
+}
+
+// Of any two corners that have one number, at least one is marked as a repeat, and so is warned of.
+pub proof fn no_repeat_is_silent(job: Survey, i: Size, j: Size) {
+  require i < j < job.shots.size
+  require not job.shots[i].is_void and is_named(job.shots[j], job.shots[i].point.value)
+
+  claim if from_shots(job.shots) returns found {
+    found[i].repeats_line is not none or found[j].repeats_line is not none
+  }
 }

@@ -36,6 +36,7 @@ pub type Change = pole(Length) | reference(Reference) | rename(Text) | void
 
 // Covers the shots from one message number to another, with both ends.
 pub data Correction { first: MessageNumber, last: MessageNumber, change: Change }
+  where first == last or change is not :rename(_)
 
 pub type PlotCode = begin(Text) | close
 

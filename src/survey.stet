@@ -54,6 +54,7 @@ pub type Survey {
   pub readonly plot_markers: List<PlotMarker> = [],
   setup_start: Size = 0,       // the index of the first shot since the instrument last moved
   serial: Serial = Serial {},  // of the latest message, of any kind
+  line: Size = 0,              // of that message too
 }
   // No direction that was recorded before a move is used after it.
   claim has_no_stale_direction(@settings)
@@ -65,6 +66,13 @@ pub type Survey {
 
   claim is_in_order(@shots)
   claim every shot in @shots { shot.source.serial <= @serial }
+
+  // No two shots got their point numbers on one line, so it's always clear which had a number
+  // first.
+  claim every shot in @shots { shot.point.line <= @line }
+  claim every j in 0..@shots.size {
+    every i in 0..j { @shots[i].point.line != @shots[j].point.line }
+  }
 
 spec fn is_in_order(shots: [Shot]) -> Bool {
   every j in 0..shots.size {
@@ -141,8 +149,15 @@ fn Survey.orient(edit self, reference: Sourced<Reference>) {
   @settings.reference = reference
 }
 
+// Whether this is the latest message, and it hasn't named a shot yet.
+spec fn Survey.is_new(self, source: Source) -> Bool {
+  source.serial == @serial
+    and source.line == @line
+    and every shot in @shots { shot.point.line < source.line }
+}
+
 fn Survey.record(edit self, source: Source, point: Str, reading: Reading) {
-  require source.serial == @serial
+  proved require @is_new(source)
 
   // A shot takes the settings in force, and replaces no other, whatever its number.
   claim @shots.size == old @shots.size + 1 and @shots[..old @shots.size] == old @shots
@@ -254,7 +269,8 @@ fn Shot.correct(edit self, line: Size, change: Change) {
 }
 
 fn Survey.correct(edit self, source: Source, correction: Correction) {
-  require source.line > @settings.setup(), source.serial == @serial
+  require source.line > @settings.setup()
+  proved require @is_new(source)
 
   // Neither the shots outside the two that it names nor those still to come are affected.
   claim @settings == old @settings and @shots.size == old @shots.size
@@ -363,7 +379,7 @@ spec fn is_applied(before: Survey, after: Survey, source: Source, message: Messa
 }
 
 fn Survey.apply(edit self, source: Source, message: Message) {
-  require source.line > @settings.setup(), source.serial >= @serial
+  require source.line > @settings.setup(), source.line > @line, source.serial >= @serial
 
   claim if succeeds { is_applied(old self, self, source, message) }
   claim if fails { @settings == old @settings and @shots == old @shots }
@@ -389,6 +405,7 @@ fn Survey.apply(edit self, source: Source, message: Message) {
   }
 
   @serial = source.serial
+  @line = source.line
   line = source.line
   match message {
     :units(value) => @settings.units = Sourced { value, line }

@@ -3,7 +3,7 @@
 import ./corners { Corner }
 import ./messages { east_word, height_word, north_word, point_word }
 import ./placing { Coordinate, Position }
-import ./survey { Shot }
+import ./survey { Shot, Survey }
 import ./words { Index, message_numbers, narrow_width, wide_width }
 
 pub data Stake { point: Text, position: Position }
@@ -17,6 +17,8 @@ pub fn stakes(found: [Corner]) -> List<Stake> {
     }
   }
 
+  claim if has_one_holder_each(found) { has_no_number_twice(result) }
+
   found.filter_map(corner => {
     if corner.repeats_line is not none { return none }
     Stake { point: corner.shot.point.value, position: try corner.placement.position() }
@@ -27,6 +29,29 @@ spec fn is_stake_for(stake: Stake, corner: Corner) -> Bool {
   stake.point == corner.shot.point.value
     and corner.placement == :placed(stake.position)
     and corner.repeats_line is none
+}
+
+spec fn has_one_holder_each(found: [Corner]) -> Bool {
+  every j in 0..found.size {
+    every i in 0..j {
+      found[i].shot.point.value != found[j].shot.point.value
+        or found[i].placement is :void
+        or found[j].placement is :void
+        or found[i].repeats_line is not none
+        or found[j].repeats_line is not none
+    }
+  }
+}
+
+spec fn has_no_number_twice(wanted: [Stake]) -> Bool {
+  every j in 0..wanted.size {
+    every i in 0..j { wanted[i].point != wanted[j].point }
+  }
+}
+
+// The instrument is never given two positions for one number.
+pub proof fn no_number_is_uploaded_twice(job: Survey) {
+  claim has_no_number_twice(stakes(corners.from_shots(job.shots)))
 }
 
 // Whoever looks a number up is sent to the corner that had it first.

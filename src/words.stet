@@ -13,7 +13,7 @@ pub type Index = Int where 0 <= it <= 99
 pub data Word { index: Index, unit: u8, is_negative: Bool, value: Str }
 
 // The words of one message. No two have the same index.
-pub data Block { number: MessageNumber, width: Size, words: List<Word> }
+pub data Block { number: MessageNumber, width: Size, words: List<Word> } where not words.is_empty()
 
 pub type WordError =
   | not_ascii
