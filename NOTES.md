@@ -23,7 +23,7 @@
 
 ## Other rules
 - A word's own unit wins over UNITS. `units_line` is the UNITS in force, whether or not it was used.
-- A foot is the international one, 0.3048 m.
+- A foot is the international one, 0.3048 m. Half a millimetre is rounded to the even one.
 - An angle runs from 0 to a full turn, and a length is within a million kilometres of 0. A shot's
   distance can't be negative, and nor can the sign before a name.
 - Every station message is a move, even to the same coordinates. The pole height outlasts a move.

@@ -55,10 +55,14 @@ fn with_plain_line_endings(input: [u8]) -> List<u8> {
 // A message that's refused may have been a move or a correction, so no coordinate can be trusted
 // without it. Reading goes on only to list the others.
 fn read_survey(input: [u8]) -> Survey {
+  claim if succeeds { Survey.read_line never failed _ }
+
   var job = Survey.new(), has_refusal = false
   contents = with_plain_line_endings(input)
   lines = contents.split('\n').list()
   for at, line in lines {
+    invariant has_refusal or Survey.read_line never failed _
+
     job.read_line(at + 1, line) catch e {
       io.print_error("line {at + 1}: {e}")
       has_refusal = true
@@ -77,6 +81,10 @@ fn read_survey(input: [u8]) -> Survey {
 }
 
 fn main() -> u8 {
+  // Nothing is written from a stream that was refused.
+  claim before io.save_or_print(_, _) { read_survey returned _ }
+  claim before io.with_stdout(_) { read_survey returned _ }
+
   options = cli.read<Options>("survey") catch e { return cli.report(e) }
   job = read_survey(open_stream(options).read_all()) catch e {
     return io.report(exit_refused, "survey: {e}")

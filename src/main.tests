@@ -185,6 +185,37 @@ test "the upload leaves out what's repeated, void or unplaced" with scenarios {
   })
 }
 
+test "on a national grid, the upload has the table's coordinates" with scenarios {
+  with_tool(() => {
+    input = stream([
+      "*11NNNN+S 84...6+0000324567891234 85...6+0000054321098765 86...0-0000000000002500 "
+        + "88...0+0000000000001600",
+      reference(0),
+      pole(2),
+      "*11NNNN+NORTH-FIELD/0012 21...2+0000000005000000 22...2+0000000010000000 "
+        + "31...0+0000000000010000",
+    ])
+    run = run_command("- --upload up.gsi", input: input)
+    expect streams.columns(run.stdout, "point east north height")
+      == ["NORTH-FIELD/0012|32456796.194|5432116.948|-2.900"]
+    expect read_file("up.gsi")
+      == "*110001+NORTH-FIELD/0012 81..10+0000032456796194 "
+        + "82..10+0000005432116948 83..10-0000000000002900\r\n"
+  })
+}
+
+test "point numbers keep their exact text in the upload, and through a RENAME" with scenarios {
+  point = each("07", "00000007", "7a", "7.0", "0", "a,\"b", "+7", "#7", "*7")
+  with_tool(() => {
+    rename = correction("RENAME", 3, rest: "11....+{point}")
+    naming = each([shot(point), "#"], [shot("7"), rename])
+    input = stream([station(0, 0), reference(0), naming[0], naming[1]])
+    run = run_command("- --upload up.gsi", input: input)
+    expect streams.columns(run.stdout, "point") == [point]
+    expect read_file("up.gsi") == "110001+{point} 81..10+00000000 82..10+00010000\r\n"
+  })
+}
+
 test "a refused run leaves the stream and an earlier upload alone" with scenarios {
   with_tool(() => {
     day = stream([station(0, 0), reference(0), shot("7")])

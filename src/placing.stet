@@ -45,6 +45,15 @@ pub fn place(shot: Shot) -> Placement {
       and shot.settings.reference is not none
       and shot.reading.distance != 0
       and not shot.is_void)
+  claim (result is :void) == shot.is_void
+
+  // A height that wasn't given is never taken for zero.
+  claim if result is :placed(position) {
+    (position.height is not none)
+      == (shot.settings.station?.value.height is not none
+        and shot.settings.station?.value.instrument_height is not none
+        and shot.settings.pole is not none)
+  }
 
   if shot.is_void { return :void }
   station = shot.settings.station?.value else return :unplaced(:station)

@@ -35,6 +35,11 @@ test "a shot that can't be placed says what it lacks" {
   expect placed([station(0, 0), reference(0), shot("1", distance: 0)]) == :unplaced(:distance)
 }
 
+test "half a millimetre goes to the even one" {
+  place = "11NNNN+S 84...6+00000005 85...6-00000015"
+  expect placed([place, reference(0), shot("1", zenith: 0)]) == at(0, -0.002)
+}
+
 test "the largest lengths don't overflow" {
   most = "0001000000000000"
   expect placed([

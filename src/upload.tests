@@ -15,6 +15,20 @@ test "a line is wide only if it has to be" {
       + "*110003+NINE-LONG 81..10+0000000000001000 82..10+0000000000002000\r\n"
 }
 
+test "any one value or name that's too long widens the whole line" {
+  wanted = each(
+    stake("123456789", 1, 1, 1),
+    stake("7", 100_000, 1, 1),
+    stake("7", 1, 100_000, 1),
+    stake("7", 1, 1, -100_000),
+  )
+  block = words.read_block(line(1, wanted).trim())
+  expect block.width == 16 and block.word(11).value == wanted.point
+  expect block.integer(81) == wanted.position.east.units
+  expect block.integer(82) == wanted.position.north.units
+  expect block.integer(83) == wanted.position.height?.units
+}
+
 expect line(10_000, stake("7", 0, 0)).starts_with("110000+7 ")
 
 test "a line reads back as the same point" (
