@@ -110,6 +110,16 @@ test "a stream that stops partway through a line is refused" with scenarios {
   })
 }
 
+test "a correction that was cut short after its first end is refused" with scenarios {
+  with_tool(() => {
+    whole = stream([station(0, 0), reference(0), shot("1"), shot("2")])
+    expect run_command("-", input: "{whole}410005+VOID 42....+00000003") == CommandResult {
+      exit_code: 2,
+      stderr: "line 5: the line has no ending, so it may have been cut short\n{advice}",
+    }
+  })
+}
+
 test "a missing or empty stream is refused" with scenarios {
   with_tool(() => {
     expect decode([]) == CommandResult { exit_code: 2, stderr: "survey: the stream has no shots\n" }

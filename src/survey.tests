@@ -70,6 +70,19 @@ test "blank lines and comments count as lines, and say nothing" {
   expect surveyed(["", "# día 2", shot("1")]).shots.map(s => s.source.line) == [3]
 }
 
+test "space around a line is passed over" {
+  job = surveyed([" \t", "  # indented", "\t{shot("1")} "])
+  expect job.shots.map(s => s.source.text) == [numbered(3, shot("1"))]
+}
+
+test "only a # makes a comment" {
+  for byte in 33..=126 {
+    var job = Survey.new(), is_refused = false
+    job.read_line(1, concat([[u8(byte)], " noise"])) catch _ { is_refused = true }
+    expect is_refused == (byte != '#')
+  }
+}
+
 test "a pole correction covers both its ends, and leaves the pole in force alone" {
   before: List<Text> = [pole(2), shot("A"), shot("B"), pole(3), shot("C"), shot("D")]
   job = surveyed(before + [correction("FIXPOLE", 3, 5, metres(87, 1)), shot("E")])

@@ -36,7 +36,7 @@ test "a unit is never guessed" {
 }
 
 test "an angle is on the circle" {
-  expect angle("2+40000000") == full_turn
+  expect angle(each("2+40000000", "3+36000000", "4+36000000", "5+64000000")) == full_turn
   word = each("2+40000001", "3-00000001", "4-00000001", "4+01060000", "4+01000600", "4+36000001")
   expect angle(word) fails ValueError { index: 21, fault: :out_of_range }
 }

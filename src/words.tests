@@ -16,6 +16,7 @@ test "a star makes the values sixteen wide" {
 
 expect read_block("410001+000UNITS").keyword(41) == "UNITS"
 expect read_block("410001+UNITS").keyword(41) == "UNITS"
+expect read_block("410001+UNITS0").keyword(41) == "UNITS0"
 
 test "a number that lost a digit, or gained a letter or a sign, is refused" {
   value = each("0001500", "0000I500", "-0001500", "0001.500")
@@ -27,6 +28,7 @@ test "a damaged word is refused" {
     "87..10+",
     "87..1+00001500",
     "8x..10+00001500",
+    "87x.10+00001500",
     "87.x10+00001500",
     "87..10 00001500",
     "87..10=00001500",
@@ -40,3 +42,5 @@ expect read_block("110001+A 110002+B") fails WordError.repeated(11)
 expect read_block("11....+A") fails WordError.no_message_number
 expect read_block("*") fails WordError.no_message_number
 expect read_block("110001+é") fails WordError.not_ascii
+expect read_block("110001+A\tB") fails WordError.not_ascii
+expect read_block("*110001+A 87..10+00001500").integer(87) fails WordError.not_a_number(87, 16)
