@@ -177,6 +177,7 @@ fn find_shot(shots: [Shot], wanted: Serial) -> Size {
   claim if succeeds {
     result < shots.size
       and shots[result].source.serial == wanted
+      and (result == 0 or shots[result - 1].source.serial.number != wanted.number)
       and every i in 0..result { shots[i].source.serial < wanted }
       and every i in result + 1..shots.size { shots[i].source.serial > wanted }
   }
@@ -257,6 +258,16 @@ spec fn suits(change: Change, first: Settings, last: Settings) -> Bool {
   first.setup() == last.setup() and gives_direction(reference, first)
 }
 
+spec fn is_sound(shots: [Shot], source: Source, correction: Correction) -> Bool {
+  any j in 0..shots.size {
+    any i in 0..j + 1 {
+      is_end(shots, i, source, correction.first)
+        and is_end(shots, j, source, correction.last)
+        and suits(correction.change, shots[i].settings, shots[j].settings)
+    }
+  }
+}
+
 fn Shot.correct(edit self, line: Size, change: Change) {
   @correction_lines.push(line)
   match change {
@@ -315,16 +326,7 @@ fn Survey.correct(edit self, source: Source, correction: Correction) {
     }
   }
 
-  // A sound correction is never refused.
-  claim every j, last_shot in old @shots {
-    every i in 0..j + 1 {
-      if is_end(old @shots, i, source, correction.first)
-          and is_end(old @shots, j, source, correction.last)
-          and suits(correction.change, (old @shots)[i].settings, last_shot.settings) {
-        succeeds
-      }
-    }
-  }
+  claim succeeds == is_sound(old @shots, source, correction)
 
   first = find_shot(@shots, source.serial.back_to(correction.first))
   last = find_shot(@shots, source.serial.back_to(correction.last))
@@ -346,6 +348,14 @@ spec fn settings_after(before: Settings, line: Size, message: Message) -> Settin
     :reference(value) => Settings { ..before, reference: Sourced { value, line } }
     :pole(value) | :shot(_, _, some(value)) => Settings { ..before, pole: Sourced { value, line } }
     :shot(_, _, none) | :correction(_) | :plot(_) => before
+  }
+}
+
+spec fn is_acceptable(before: Survey, source: Source, message: Message) -> Bool {
+  match message {
+    :reference(reference) => gives_direction(reference, before.settings)
+    :correction(correction) => is_sound(before.shots, source, correction)
+    else => true
   }
 }
 
@@ -383,11 +393,8 @@ fn Survey.apply(edit self, source: Source, message: Message) {
 
   claim if succeeds { is_applied(old self, self, source, message) }
   claim if fails { @settings == old @settings and @shots == old @shots }
-  claim match message {
-    :reference(reference) => succeeds == gives_direction(reference, old @settings)
-    :correction(_) => true
-    else => succeeds
-  }
+  claim succeeds == is_acceptable(old self, source, message)
+  claim @serial == source.serial
 
   // A shot that has its direction is changed by nothing but a correction.
   claim @shots.size >= old @shots.size
@@ -451,6 +458,15 @@ pub fn Survey.read_line(edit self, line: Size, bytes: [u8]) {
       and messages.read_message(block, (old @settings).units?.value) returns message
       and is_applied(old self, self, Source { line, serial: @serial, text }, message)
       and is_next(old @serial, @serial, block.number)
+  }
+
+  // One that can be read is refused only for an unsound correction, or a REF with no direction.
+  claim if not is_ignored(bytes)
+      and bytes.trim().utf8() is some(text)
+      and words.read_block(text) returns block
+      and messages.read_message(block, (old @settings).units?.value) returns message {
+    is_next(old @serial, @serial, block.number)
+      and succeeds == is_acceptable(old self, Source { line, serial: @serial, text }, message)
   }
 
   if is_ignored(bytes) { return }
