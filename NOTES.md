@@ -9,6 +9,9 @@
   reset the horizontal circle in between.
 - **Which corner should a repeated number find in the field?** We keep both in the table, upload
   only the earlier one, and warn. That goes for a corner that's shot again for a neighbouring plot too.
+- **May a correction reach into the job before?** A new job looks just like numbers that passed 9999
+  with messages lost. So if today's message 4 voids 400, we take that for yesterday's shot 400.
+  Refusing it would need a message that marks a new job.
 
 ## Rules that must always hold
 1. A shot is worked out with the units, station, direction and pole height that were in force for
@@ -25,7 +28,7 @@
 - A word's own unit wins over UNITS. `units_line` is the UNITS in force, whether or not it was used.
 - A foot is the international one, 0.3048 m. Half a millimetre is rounded to the even one.
 - An angle runs from 0 to a full turn, and a length is within a million kilometres of 0. A shot's
-  distance can't be negative, and nor can the sign before a name.
+  distance can't be negative, and nor can the sign before a name, a code or a unit.
 - Every station message is a move, even to the same coordinates. The pole height outlasts a move.
 - A station isn't a corner: it has no row, isn't uploaded, and its name doesn't count as a repeat.
 - A REF is refused if there's no station yet, or if its mark is at the station.

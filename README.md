@@ -65,7 +65,8 @@ for later shots. A shot with a distance of 0 wasn't measured, and stays unplaced
 
 A line that can't be understood, or that has no line ending, may have been a move or a correction. So
 it's listed, and nothing is written until it's mended or has a `#` before it. The stream has no
-checksum, so a digit that turns into another, or a whole line that's lost, goes unnoticed.
+checksum, so a digit that turns into another goes unnoticed, and so does the loss of a name's
+character, an optional word or a whole line.
 
 ## The output
 The table is CSV, with a row for every shot. In a spreadsheet, import `point` and `plot` as text, or
@@ -86,20 +87,37 @@ millimetres. To settle a repeat, RENAME or VOID one of the two.
     110001+007 81..10+01020000 82..10+02000000 83..10+00049700
 
 ## What's proved, and what's tested
-These are proved, for messages once they've been read:
-- A shot is stored with the settings in force and its exact point number, and replaces no other. Once
-  it has a direction, nothing but a correction changes it.
-- A direction from before a move is never used after it. Of the shots already taken, a REF reaches
-  just those that are waiting at its own station.
-- A shot gets coordinates exactly when it has a station, a direction and a distance, and isn't void.
-- A correction changes no shot outside the two that it names, and no setting in force.
-- A corner is marked as a repeat, and given a warning, whenever another had its number first. The
-  position that's chosen for a number in the upload is that of the corner that had it first, and every
-  placed corner that isn't a repeat is chosen.
+These are proved, for the calls that don't panic:
+- **Values.** Each length and angle comes from the word that's given for it above, without rounding,
+  in the word's own unit or else that of the UNITS in force. Point numbers keep their exact text.
+  Splitting a line into words, reading their digits, and telling which code or unit is named are only
+  tested.
+- **Settings.** A message replaces the setting that it gives, along with its line, and leaves the
+  others, except that a move ends the direction. A shot is stored with the settings in force, and
+  replaces no other. Once it has a direction, nothing but a correction changes it.
+- **Moves.** A direction from before a move is never used after it. Of the shots already taken, a REF
+  reaches just those that are waiting at its own station. A FIXREF never covers two stations.
+- **Corrections.** One makes its change to every shot between its ends, adds its line to them, and
+  changes no other shot and no setting in force. Its ends are shots at most 9,999 messages back,
+  counting messages of every kind. No message alters a shot's readings or station, or brings a void
+  shot back.
+- **Refusals.** A line that's been read is refused exactly when it's a REF or a correction that
+  NOTES.md rules out. After any line is refused, neither the table nor the upload is written. Which
+  lines can be read, which are comments, and noticing an unended one are only tested.
+- **Placing.** A shot gets coordinates exactly when it has a station, a direction and a distance, and
+  isn't void. It gets a height exactly when it also has all three heights. The trigonometry and the
+  rounding are only tested.
+- **Repeats.** Of any two corners with one number, the one that got it later is marked as a repeat and
+  given a warning. No number is chosen for the upload twice, the position that's chosen is that of the
+  corner that had it first, and every placed corner that isn't a repeat is chosen.
 
-These are only tested: reading words and units, which pole height and direction are in force, the
-trigonometry, what a correction does to the shots that it covers, outlines, and writing the table, the
-warnings and the upload. The tests compare the whole command with a slow model on generated days, and
-cut the power while it saves the upload. Arithmetic and indexes are checked as the program runs.
+The proofs stop there. Outlines, passing each stage's results to the next, and writing the table, the
+warnings and the upload are only tested, and so is the rule that the upload matches the table.
+
+The tests compare every column, warning, exit code and upload with a slow model, on generated days.
+Those have every kind of message, every unit, corrections that have to be refused, and message numbers
+that wrap, start again, repeat and skip. Lines that begin with `*` and damaged lines have tests of their
+own, and another test cuts the power while the upload is saved. Arithmetic, indexes and the order of
+the lines are checked as the program runs.
 
 The whole stream is held in memory. A million shots take about 2 seconds and 0.6 GB.
