@@ -241,6 +241,16 @@ test "a refused run leaves the stream and an earlier upload alone" with scenario
   })
 }
 
+test "the upload doesn't replace a stream that came through a pipe" with scenarios {
+  with_tool(() => {
+    day = stream([station(0, 0), reference(0), shot("7")])
+    write_file("day.gsi", day)
+    run = run_command("- --upload day.gsi", input: day)
+    expect read_file("day.gsi") == day
+    expect run.exit_code == 2
+  })
+}
+
 test "whatever fails, the upload is the old one or the new one" with scenarios {
   day = stream([station(0, 0), reference(0), shot("7")])
   files: [(Str, [u8])] = [("day.gsi", day.bytes), ("up.gsi", "old")]
