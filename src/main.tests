@@ -251,6 +251,41 @@ test "the upload doesn't replace a stream that came through a pipe" with scenari
   })
 }
 
+// The stream that's at risk needn't be the one that's decoded, or be in good order.
+test "the upload replaces no file that has a message in it" (
+  steps: List<Step>,
+  has_damaged_line: Bool,
+) with scenarios {
+  (start, ending) = each(("", "\n"), ("\u{feff}", "\r\n"), ("\t", "\r"))
+  damaged = if has_damaged_line { "noise\n" } else { "" }
+  other_day = (start + damaged + days.stream(days.from_steps(steps))).replace("\n", ending)
+  with_tool(() => {
+    write_file("other.gsi", other_day)
+    input = stream([station(0, 0), reference(0), shot("7")])
+    run = run_command("- --upload other.gsi", input: input)
+    if steps.all(step => step is :comment(_)) {
+      expect run.exit_code == 0
+    } else {
+      expect read_file("other.gsi") == other_day
+      expect run
+        == CommandResult { exit_code: 2, stderr: "survey: the upload would overwrite a stream\n" }
+    }
+  })
+}
+
+test "the upload replaces an earlier upload" with scenarios {
+  earlier = each(
+    "110001+8 81..10+00000001 82..10-00000002 83..10+00000003\r\n",
+    "*110001+NINE-LONG 81..10+0000000000001000 82..10+0000000000002000\r\n",
+  )
+  with_tool(() => {
+    write_file("up.gsi", earlier)
+    input = stream([station(0, 0), reference(0), shot("7")])
+    expect run_command("- --upload up.gsi", input: input).exit_code == 0
+    expect read_file("up.gsi") == "110001+7 81..10+00000000 82..10+00010000\r\n"
+  })
+}
+
 test "whatever fails, the upload is the old one or the new one" with scenarios {
   day = stream([station(0, 0), reference(0), shot("7")])
   files: [(Str, [u8])] = [("day.gsi", day.bytes), ("up.gsi", "old")]
