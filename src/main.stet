@@ -1,5 +1,4 @@
 import cli
-import file_details
 import io
 import ./corners
 import ./outlines
@@ -22,29 +21,11 @@ const exit_output_lost = 3
 table Refused  | message: LogLine {
   bad_messages | "nothing was written. Mend each line above, or put # before it to leave it out"
   no_shots     | "the stream has no shots"
-  same_file    | "the upload would overwrite the stream"
+  onto_stream  | "the upload would overwrite a stream"
 }
 
 Refused is Shown {
   fn text(self) -> LogLine { @message }
-}
-
-// The stream may be the only record of a day's work, so the upload mustn't replace it, even when it
-// comes by `< file`.
-fn open_stream(options: Options) -> io.Reader {
-  file = if options.stream.path() is some(path) {
-    io.open(path)
-  } else {
-    io.open_stdin() else return io.stdin()
-  }
-
-  if options.upload is some(target)
-      and file_details.metadata(target.path(), true) is some(existing)
-      and existing.is_same_file(file_details.metadata_of(file)) {
-    fail Refused.same_file
-  }
-
-  (take file).into_reader()
 }
 
 // Instruments end a line with CR LF or CR alone, and an editor may add a byte-order mark.
@@ -80,14 +61,32 @@ fn read_survey(input: [u8]) -> Survey {
   job
 }
 
+// A stream may be the only record of a day's work, so the upload mustn't replace one. This goes by
+// what the file holds, since it may be another day's, or have reached us through a pipe.
+fn check_upload_target(path: Path) {
+  if io.stat(path)?.kind is not some(:file) { return }
+
+  contents = with_plain_line_endings(io.read(path))
+  if contents.split('\n').any(line => upload.is_stream_line(line)) { fail Refused.onto_stream }
+}
+
 fn main() -> u8 {
   // Nothing is written from a stream that was refused.
   claim before io.save_or_print(_, _) { read_survey returned _ }
   claim before io.with_stdout(_) { read_survey returned _ }
 
+  // No file is replaced without a look at what it holds.
+  claim before io.save_or_print(target, _) {
+    target is some(path) and check_upload_target(path) returned _
+  }
+
   options = cli.read<Options>("survey") catch e { return cli.report(e) }
-  job = read_survey(open_stream(options).read_all()) catch e {
+  job = read_survey(io.reader_or_stdin(options.stream.path()).read_all()) catch e {
     return io.report(exit_refused, "survey: {e}")
+  }
+
+  if options.upload is some(target) {
+    check_upload_target(target.path()) catch e { return io.report(exit_refused, "survey: {e}") }
   }
 
   found = corners.from_shots(job.shots)

@@ -231,7 +231,7 @@ test "a refused run leaves the stream and an earlier upload alone" with scenario
     day = stream([station(0, 0), reference(0), shot("7")])
     write_file("day.gsi", day)
     expect run_command("day.gsi --upload ./day.gsi")
-      == CommandResult { exit_code: 2, stderr: "survey: the upload would overwrite the stream\n" }
+      == CommandResult { exit_code: 2, stderr: "survey: the upload would overwrite a stream\n" }
     expect read_file("day.gsi") == day
 
     write_file("up.gsi", "old")

@@ -95,3 +95,10 @@ pub fn encode(wanted: [Stake]) -> Text {
   for at, stake in wanted { text.add(line(at + 1, stake)) }
   text
 }
+
+// Whether this is a line of words that no upload has, as every message of a stream is.
+pub fn is_stream_line(bytes: [u8]) -> Bool {
+  text = bytes.trim().utf8() else return false
+  block = words.read_block(text) catch _ { return false }
+  block.words.any(word => not [point_word, east_word, north_word, height_word].has(word.index))
+}

@@ -27,6 +27,7 @@ cat day.gsi | "$PROGRAM" - | cmp - corners.csv
 ln -s day.gsi link.gsi
 expect_exit 2 "$PROGRAM" day.gsi --upload link.gsi
 expect_exit 2 "$PROGRAM" - --upload day.gsi < day.gsi
+cat day.gsi | expect_exit 2 "$PROGRAM" - --upload day.gsi
 cmp day.gsi original.gsi
 
 [ ! -c /dev/full ] || expect_exit 3 "$PROGRAM" day.gsi > /dev/full
