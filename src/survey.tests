@@ -66,6 +66,13 @@ test "a reference has to give a direction" {
   ]) fails Refusal.mark_at_station
 }
 
+test "the station's own coordinates give no direction in feet either" {
+  expect surveyed([
+    station(1000, 2000),
+    "41NNNN+REF {gon(21, 0)} 81...1+03280840 82...1+06561680",
+  ]) fails Refusal.mark_at_station
+}
+
 test "blank lines and comments count as lines, and say nothing" {
   expect surveyed(["", "# día 2", shot("1")]).shots.map(s => s.source.line) == [3]
 }
