@@ -51,7 +51,8 @@ fn way_to_mark(day: [Line], move_at: Int, direction_at: Int) -> (Int, Int)? {
 
 fn direction_refusal(day: [Line], move_at: Int?, direction_at: Int) -> Text? {
   known = move_at else return "a reference direction needs a station"
-  if way_to_mark(day, known, direction_at) != (0, 0) { return none }
+  (east, north) = try way_to_mark(day, known, direction_at)
+  if max(east.abs(), north.abs()) >= 1_000_000 { return none }
   "the reference mark is at the station, so it gives no direction"
 }
 

@@ -116,7 +116,10 @@ fn Survey.move_to(edit self, station: Sourced<Station>) {
 
 spec fn gives_direction(reference: Reference, settings: Settings) -> Bool {
   station = settings.station?.value else return false
-  reference.target != :mark(station.east, station.north)
+  :mark(east, north) = reference.target else return true
+  millimetre = 1_000_000
+  (east.units - station.east.units).abs() >= millimetre
+    or (north.units - station.north.units).abs() >= millimetre
 }
 
 fn check_reference(reference: Reference, station: Station?) {

@@ -1,3 +1,4 @@
+import ./days { LengthUnit }
 import ./streams { correction, gon, metres, numbered, pole, reference, shot, station, surveyed }
 
 // Gives 0 for a shot that has none.
@@ -71,6 +72,37 @@ test "the station's own coordinates give no direction in feet either" {
     station(1000, 2000),
     "41NNNN+REF {gon(21, 0)} 81...1+03280840 82...1+06561680",
   ]) fails Refusal.mark_at_station
+}
+
+// Writes a point's east and north as an instrument would, to the unit's nearest digit.
+fn point_words(index: Int, micrometres: (i32, i32), unit: LengthUnit) -> Text {
+  var text = ""
+  for at, length in [micrometres.0, micrometres.1] {
+    count = (Int(length).abs() * 1000 + unit.nanometres / 2) / unit.nanometres
+    text.add(" {index + at}...{unit.digit}{if length < 0 { "-" } else { "+" }}{count.zero_pad(16)}")
+  }
+
+  text
+}
+
+test "no station is its own mark, whatever units the two are sent in" (
+  micrometres: (i32, i32),
+  station_unit: LengthUnit,
+  mark_unit: LengthUnit,
+) {
+  code = each("REF", "FIXREF 42....+0000000000000002")
+  expect surveyed([
+    "*11NNNN+S{point_words(84, micrometres, station_unit)}",
+    shot("A"),
+    "*41NNNN+{code} 21...2+0000000000000000{point_words(81, micrometres, mark_unit)}",
+  ]) fails Refusal.mark_at_station
+}
+
+test "a mark gives a direction once it's a millimetre away on either axis" {
+  (axis, other) = each((81, 82), (82, 81))
+  start = "41NNNN+REF {gon(21, 0)} {metres(other, 0)} {axis}...8{each("+", "-")}"
+  expect surveyed([station(0, 0), "{start}00000099"]) fails Refusal.mark_at_station
+  expect surveyed([station(0, 0), "{start}00000100", shot("A")]).reference_lines() == [2]
 }
 
 test "blank lines and comments count as lines, and say nothing" {
