@@ -31,7 +31,8 @@
   distance can't be negative, and nor can the sign before a name, a code or a unit.
 - Every station message is a move, even to the same coordinates. The pole height outlasts a move.
 - A station isn't a corner: it has no row, isn't uploaded, and its name doesn't count as a repeat.
-- A REF is refused if there's no station yet, or if its mark is at the station.
+- A REF or a FIXREF is refused if there's no station for it, or if its mark is at the station: under
+  a millimetre from it in both east and north.
 - Message numbers may start again: a message of any kind begins a new round if its number is lower
   than the one before. A correction counts back from its own number, so an end that's higher lies in
   the round before, and any other in its own. It reaches at most 9,999 messages, and never takes an

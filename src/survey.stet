@@ -2,7 +2,7 @@
 // are worked out afterwards, since a later message can still change a shot's settings.
 
 import ./messages { Change, Correction, Message, PlotCode, Reading, Reference, Station }
-import ./units { Length, Units }
+import ./units { Length, Metres, Units }
 import ./words { MessageNumber }
 
 // A value, and the line of the message that gave it.
@@ -122,9 +122,16 @@ spec fn gives_direction(reference: Reference, settings: Settings) -> Bool {
     or (north.units - station.north.units).abs() >= millimetre
 }
 
+// One coordinate that's sent in two units differs by their rounding, which is under a millimetre.
+fn is_same_coordinate(one: Metres, other: Metres) -> Bool { -0.001 < one - other < 0.001 }
+
 fn check_reference(reference: Reference, station: Station?) {
   from = station else fail Refusal.no_station
-  if reference.target == :mark(from.east, from.north) { fail Refusal.mark_at_station }
+  if reference.target is :mark(east, north)
+      and is_same_coordinate(east, from.east)
+      and is_same_coordinate(north, from.north) {
+    fail Refusal.mark_at_station
+  }
 }
 
 spec fn is_waiting(shot: Shot, in_force: Settings) -> Bool {
