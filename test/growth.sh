@@ -3,12 +3,37 @@
 # second, and would take minutes if each message looked at every shot.
 set -eu
 
-awk 'function send(word, rest) { printf "%d%04d+%s\n", word, ++n % 10000, rest }
-BEGIN {
-  send(11, "S 84...0+00000000 85...0+00000000")
-  for (i = 0; i < 200000; i++) send(11, i " 21...2+00000000 22...2+10000000 31...0+00010000")
-  for (i = 0; i < 200000; i++) send(41, "REF 21...2+00000000 44...2+00000000")
-}' > long.gsi
+count=200000
+direction='21...2+00000000 44...2+00000000'
+reading='21...2+00000000 22...2+10000000 31...0+00010000'
+place='84...0+00000000 85...0+00000000'
 
-timeout 20 "$PROGRAM" long.gsi > corners.csv
-[ "$(grep -c '^[0-9]*,0.000,10.000,,placed,' corners.csv)" -eq 200000 ]
+repeat() { awk -v n=$count -v format="$1\n" 'BEGIN { for (i = 0; i < n; i++) printf format, i }'; }
+
+# The shots after the first share one message number, so a correction can reach past them all.
+printf '%s\n' "110001+S $place" "410002+REF $direction" "110003+FIRST $reading" > shots.gsi
+repeat "110004+%d $reading" >> shots.gsi
+
+failed=0
+check() {
+  { cat shots.gsi; repeat "$2"; } > long.gsi
+  code=0
+  timeout 20 "$PROGRAM" long.gsi > corners.csv 2> warnings.txt || code=$?
+  placed=$(grep -c '^[0-9]*,0.000,10.000,,placed,' corners.csv || true)
+  if [ "$code" != "$1" ] || [ "$placed" != $count ]; then
+    echo "$2: exit code $code, with $placed corners placed" >&2
+    failed=1
+  fi
+}
+
+check 0 "410005+UNITS 42....+M 43....+GON"
+check 0 "110005+S $place"
+check 0 "410005+REF $direction"
+check 0 "410005+POLE 87...0+00002000"
+check 1 "410005+BEGIN 42....+%d"
+check 1 "410005+CLOSE"
+check 0 "410005+FIXPOLE 42....+00000003 87...0+00002000"
+check 0 "410005+FIXREF 42....+00000003 $direction"
+check 0 "410005+RENAME 42....+00000003 11....+A%d"
+check 0 "410005+VOID 42....+00000003"
+exit $failed
