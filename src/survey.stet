@@ -64,6 +64,11 @@ pub type Survey {
   claim every i in 0..@setup_start { @shots[i].settings.setup() < @settings.setup() }
   claim every i in @setup_start..@shots.size { @shots[i].settings.setup() == @settings.setup() }
 
+  // Once a direction is in force, no shot at this station is waiting for one.
+  claim every i in @setup_start..@shots.size {
+    @settings.reference is none or @shots[i].settings.reference is not none
+  }
+
   claim is_in_order(@shots)
   claim every shot in @shots { shot.source.serial <= @serial }
 
@@ -152,8 +157,10 @@ fn Survey.orient(edit self, reference: Sourced<Reference>) {
   }
 
   check_reference(reference.value, @settings.station?.value)
-  for i in @setup_start..@shots.size {
-    if @shots[i].settings.reference is none { @shots[i].settings.reference = reference }
+  if @settings.reference is none {
+    for i in @setup_start..@shots.size {
+      if @shots[i].settings.reference is none { @shots[i].settings.reference = reference }
+    }
   }
 
   @settings.reference = reference
@@ -200,9 +207,8 @@ fn find_shot(shots: [Shot], wanted: Serial) -> Size {
     }
   }
 
-  missing = Refusal.no_such_shot(wanted.number)
-  at = shots.find_last_where(shot => shot.source.serial <= wanted) else fail missing
-  if shots[at].source.serial != wanted { fail missing }
+  at = shots.partition_point(shot => shot.source.serial <= wanted) - 1
+  if at < 0 or shots[at].source.serial != wanted { fail Refusal.no_such_shot(wanted.number) }
   if at > 0 and shots[at - 1].source.serial.number == wanted.number {
     fail Refusal.sent_twice(wanted.number)
   }
