@@ -31,3 +31,8 @@ cat day.gsi | expect_exit 2 "$PROGRAM" - --upload day.gsi
 cmp day.gsi original.gsi
 
 [ ! -c /dev/full ] || expect_exit 3 "$PROGRAM" day.gsi > /dev/full
+
+# This table is larger than a pipe holds, so its reader is gone before it ends.
+awk 'NR < 3; END { for (i = 0; i < 20000; i++) print "110003+" i, $2, $3, $4 }' day.gsi > long.gsi
+{ expect_exit 3 "$PROGRAM" long.gsi; touch reported; } | true
+[ -e reported ]
