@@ -73,7 +73,7 @@ fn check_upload_target(path: Path) {
 fn main() -> u8 {
   // Nothing is written from a stream that was refused.
   claim before io.save_or_print(_, _) { read_survey returned _ }
-  claim before io.with_stdout(_) { read_survey returned _ }
+  claim before io.write_stdout(_) { read_survey returned _ }
 
   // No file is replaced without a look at what it holds.
   claim before io.save_or_print(target, _) {
@@ -103,7 +103,7 @@ fn main() -> u8 {
     }
   }
 
-  io.with_stdout(add => add(report.corner_table(found, plots.members))) catch e {
+  io.write_stdout(report.corner_table(found, plots.members)) catch e {
     return io.report(exit_output_lost, "survey: the table is incomplete: {e}")
   }
 
