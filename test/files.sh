@@ -30,6 +30,9 @@ expect_exit 2 "$PROGRAM" - --upload day.gsi < day.gsi
 cat day.gsi | expect_exit 2 "$PROGRAM" - --upload day.gsi
 cmp day.gsi original.gsi
 
+# Nor does it replace the table.
+expect_exit 2 "$PROGRAM" day.gsi --upload corners.csv > corners.csv
+
 [ ! -c /dev/full ] || expect_exit 3 "$PROGRAM" day.gsi > /dev/full
 
 # This table is larger than a pipe holds, so its reader is gone before it ends.
