@@ -31,7 +31,14 @@ cat day.gsi | expect_exit 2 "$PROGRAM" - --upload day.gsi
 cmp day.gsi original.gsi
 
 # Nor does it replace the table.
-expect_exit 2 "$PROGRAM" day.gsi --upload corners.csv > corners.csv
+ln -s corners.csv link.csv
+for name in corners.csv "$PWD/corners.csv" link.csv /dev/stdout; do
+  expect_exit 2 "$PROGRAM" day.gsi --upload "$name" > corners.csv
+  echo earlier > corners.csv
+  expect_exit 2 "$PROGRAM" day.gsi --upload "$name" >> corners.csv
+  echo earlier | cmp - corners.csv
+done
+"$PROGRAM" day.gsi --upload up.gsi > corners.csv
 
 [ ! -c /dev/full ] || expect_exit 3 "$PROGRAM" day.gsi > /dev/full
 
