@@ -43,5 +43,5 @@
   corner is unplaced. Only a VOID or a RENAME of that corner passes the number on.
 - A BEGIN inside an outline leaves that outline open. A stray CLOSE or a plot name that's used again
   is a warning, and the two outlines stay apart.
-- A stream with no shots is refused. So is an upload that would overwrite a stream, this one or any
-  other: a file with a readable line that has a word other than 11 and 81–83.
+- A stream with no shots is refused. So is an upload that would overwrite the table, or any
+  day's stream: a file with a readable line that has a word other than 11 and 81–83.

@@ -22,6 +22,7 @@ table Refused  | message: LogLine {
   bad_messages | "nothing was written. Mend each line above, or put # before it to leave it out"
   no_shots     | "the stream has no shots"
   onto_stream  | "the upload would overwrite a stream"
+  onto_table   | "the upload would overwrite the table"
 }
 
 Refused is Shown {
@@ -61,11 +62,12 @@ fn read_survey(input: [u8]) -> Survey {
   job
 }
 
-// A stream may be the only record of a day's work, so the upload mustn't replace one. This goes by
-// what the file holds, since it may be another day's, or have reached us through a pipe.
 fn check_upload_target(path: Path) {
   if io.stat(path)?.kind is not some(:file) { return }
+  if io.is_same_file(path, "/dev/stdout") { fail Refused.onto_table }
 
+  // A stream may be the only record of a day's work. Go by what the file holds, since it may be
+  // another day's, or have reached us through a pipe.
   contents = with_plain_line_endings(io.read(path))
   if contents.split('\n').any(line => upload.is_stream_line(line)) { fail Refused.onto_stream }
 }
