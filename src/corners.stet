@@ -68,6 +68,9 @@ pub fn from_shots(shots: [Shot]) -> List<Corner> {
 pub fn Corner.warnings(self) -> List<Warning> {
   claim result.is_empty() == (@placement is not :unplaced(_) and @repeats_line is none)
 
+  // Neither warning hides the other.
+  claim if @placement is :unplaced(_) and @repeats_line is not none { result.size == 2 }
+
   point = @shot.point.value
   var texts = List<Text>()
   if @placement is :unplaced(lack) { texts.push("point {point} is unplaced: {lack.message}") }

@@ -82,6 +82,10 @@ fn main() -> u8 {
     target is some(path) and check_upload_target(path) returned _
   }
 
+  // Those are the only ways to write, apart from --help.
+  claim never uses files except [files.read, io.save_or_print]
+  claim never uses Stdout except [io.save_or_print, io.write_stdout, cli.read, cli.report]
+
   options = cli.read<Options>("survey") catch e { return cli.report(e) }
   job = read_survey(io.reader_or_stdin(options.stream.path()).read_all()) catch e {
     return io.report(exit_refused, "survey: {e}")

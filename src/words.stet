@@ -72,9 +72,17 @@ pub fn read_block(line: Str) -> Block {
   Block { number, width, words }
 }
 
-pub fn Block.has(self, index: Index) -> Bool { @words.any(word => word.index == index) }
+pub fn Block.has(self, index: Index) -> Bool {
+  claim result == any word in @words { word.index == index }
+
+  @words.any(word => word.index == index)
+}
 
 pub fn Block.word(self, index: Index) -> Word {
+  // The claims on each message's values find their words by this, and by `has`.
+  claim succeeds == @has(index)
+  claim if succeeds { result.index == index and @words.has(result) }
+
   @words.first_where(word => word.index == index) else fail WordError.missing(index)
 }
 
