@@ -63,10 +63,13 @@ the office, append it with the next message number. Codes may be padded, as in `
 The first REF after a move also places the shots that were waiting at that station. A second is only
 for later shots. A shot with a distance of 0 wasn't measured, and stays unplaced.
 
-A line that can't be understood, or that has no line ending, may have been a move or a correction. So
-it's listed, and nothing is written until it's mended or has a `#` before it. The stream has no
-checksum, so a digit that turns into another goes unnoticed, and so does the loss of a name's
-character, an optional word or a whole line.
+A message that can't be understood, or that has no line ending, may have been a move or a correction.
+So it's listed, and nothing is written until it's mended or has a `#` before it. Don't leave out a move
+or a setting that way: later shots would be worked out from the one before, with no warning.
+
+The stream has no checksum, so a digit that turns into another goes unnoticed, and so does the loss of
+a name's character or an optional word. A gap in the message numbers isn't reported, so nor is the
+loss of a whole line.
 
 ## The output
 The table is CSV, with a row for every shot. In a spreadsheet, import `point` and `plot` as text, or

@@ -19,7 +19,7 @@ const exit_refused = 2
 const exit_output_lost = 3
 
 table Refused  | message: LogLine {
-  bad_messages | "nothing was written. Mend each line above, or put # before it to leave it out"
+  bad_messages | "nothing was written. Mend each line above, or put # before one that no shot needs"
   no_shots     | "the stream has no shots"
   onto_stream  | "the upload would overwrite a stream"
   onto_table   | "the upload would overwrite the table"

@@ -7,7 +7,7 @@ const header = "point,east,north,height,status,plot,corner,outline,repeats_line,
   + "units_line,station_line,reference_line,pole_line,correction_lines,message\n"
 
 const advice =
-  "survey: nothing was written. Mend each line above, or put # before it to leave it out\n"
+  "survey: nothing was written. Mend each line above, or put # before one that no shot needs\n"
 
 fn with_tool(scene: fn()) { scenarios.run(main, autostart: false, scene) }
 fn decode(messages: [Text]) -> CommandResult { run_command("-", input: stream(messages)) }
@@ -58,7 +58,7 @@ test "damaged messages are all listed, and no table is written" with scenarios {
         stderr: """
           line 3: word 84 should have 8 digits
           line 5: there's no code RFE
-          survey: nothing was written. Mend each line above, or put # before it to leave it out
+          survey: nothing was written. Mend each line above, or put # before one that no shot needs
 
           """,
       }
@@ -297,7 +297,7 @@ test "whatever fails, the upload is the old one or the new one" with scenarios {
   )
 }
 
-// Does as a user is told to: puts # before each line that's refused, and runs the command again.
+// Puts # before each line that's refused, and runs the command again.
 fn check_against_model(take day: List<Line>) {
   loop {
     run = run_command("- --upload up.gsi", input: days.stream(day))
