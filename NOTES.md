@@ -10,8 +10,19 @@
 - **Which corner should a repeated number find in the field?** We keep both in the table, upload
   only the earlier one, and warn. That goes for a corner that's shot again for a neighbouring plot too.
 - **May a correction reach into the job before?** A new job looks just like numbers that passed 9999
-  with messages lost. So if today's message 4 voids 400, we take that for yesterday's shot 400.
-  Refusing it would need a message that marks a new job.
+  with messages lost. So if today's message 6 voids 40 to 5, in mistake for 4 to 5, it strikes out
+  yesterday's shots from 40 on, with no warning. We could refuse to count back past any drop but that
+  from 9999, and yesterday's shots would then have to be corrected in yesterday's lines. Yesterday's
+  station and direction stay in force too.
+- **Does the instrument ever send a run of messages again?** We take such a run for a new job, so a
+  later VOID strikes out only the copies, and the first ones are uploaded with no warning. A run with
+  just one shot gets its correction refused, even if it really is a new job.
+- **Should a gap in the message numbers be a warning?** It isn't, in case the instrument skips numbers
+  by itself. So if a move's line is lost, the shots after it are placed from the station before.
+- **How near may a reference mark be?** We refuse only one that's under a millimetre away, though one
+  at a few centimetres gives a poor direction too.
+- **Is a corner that's shot again within its own outline a new corner?** We count it, and warn of the
+  repeat, so A, B, A is a closed plot of three corners. It could be taken for a check shot.
 
 ## Rules that must always hold
 1. A shot is worked out with the units, station, direction and pole height that were in force for
@@ -35,8 +46,8 @@
   a millimetre from it in both east and north.
 - Message numbers may start again: a message of any kind begins a new round if its number is lower
   than the one before. A correction counts back from its own number, so an end that's higher lies in
-  the round before, and any other in its own. It reaches at most 9,999 messages, and never takes an
-  earlier round's shot for one that's missing.
+  the round before, and any other in its own. It reaches back at most 9,999 numbers. If an end is
+  missing from its round, an earlier round's shot is never taken for it.
 - A correction is refused if an end isn't an earlier shot, if two shots in a row have an end's
   message number, or if its ends are reversed. Where corrections overlap, the later holds.
 - A point number belongs to the corner that got it first, by a shot or by a RENAME, even while that

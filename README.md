@@ -57,8 +57,8 @@ line begins with `*`. Blank lines and those that begin with `#` are passed over.
 | 41 `VOID` | 42 first, [43 last] | Strikes shots out. |
 
 A correction names shots by their *message* numbers, since point numbers can repeat. To add one in
-the office, append it with the next message number. Codes may be padded, as in `000UNITS`. Words
-12–19, 51–59 and 71–79 are passed over, and so are a shot's 32, 33 and 81–83.
+the office, append it on a new line with the next message number. Codes may be padded, as in
+`000UNITS`. Words 12–19, 51–59 and 71–79 are passed over, and so are a shot's 32, 33 and 81–83.
 
 The first REF after a move also places the shots that were waiting at that station. A second is only
 for later shots. A shot with a distance of 0 wasn't measured, and stays unplaced.
@@ -101,12 +101,14 @@ These are proved, for the calls that don't panic:
 - **Moves.** A direction from before a move is never used after it. Of the shots already taken, a REF
   reaches just those that are waiting at its own station. A FIXREF never covers two stations.
 - **Corrections.** One makes its change to every shot between its ends, adds its line to them, and
-  changes no other shot and no setting in force. Its ends are shots at most 9,999 messages back,
+  changes no other shot and no setting in force. Its ends are shots at most 9,999 message numbers back,
   counting messages of every kind. No message alters a shot's readings or station, or brings a void
   shot back.
 - **Refusals.** A line that's been read is refused exactly when it's a REF or a correction that
   NOTES.md rules out. After any line is refused, neither the table nor the upload is written. Which
   lines can be read, which are comments, and noticing an unended one are only tested.
+- **Files.** No file but the upload is written, and not before it's been checked for a stream or the
+  table. Recognizing those is only tested.
 - **Placing.** A shot gets coordinates exactly when it has a station, a direction and a distance, and
   isn't void. It gets a height exactly when it also has all three heights. The trigonometry and the
   rounding are only tested.
