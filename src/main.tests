@@ -9,6 +9,8 @@ const header = "point,east,north,height,status,plot,corner,outline,repeats_line,
 const advice =
   "survey: nothing was written. Mend each line above, or put # before one that no shot needs\n"
 
+const break_advice = "check for lost or resent lines, or a new job\n"
+
 fn with_tool(scene: fn()) { scenarios.run(main, autostart: false, scene) }
 fn decode(messages: [Text]) -> CommandResult { run_command("-", input: stream(messages)) }
 
@@ -295,6 +297,26 @@ test "whatever fails, the upload is the old one or the new one" with scenarios {
     files: files,
     () => check_all_or_nothing("day.gsi --upload up.gsi"),
   )
+}
+
+test "a lost move is warned of, though the corner is still placed" with scenarios {
+  input = """
+    410001+UNITS 42....+M 43....+GON
+    110002+S1 84....+01000000 85....+02000000
+    410003+REF 21....+00000000 44....+00000000
+    110004+A 21....+00000000 22....+10000000 31....+00010000
+    #110005+S2 84....+01060000 85....+02030000
+    410006+REF 21....+00000000 44....+00000000
+    110007+B 21....+10000000 22....+10000000 31....+00020000
+
+    """
+  with_tool(() => {
+    run = run_command("-", input: input)
+    expect streams.columns(run.stdout, "point east north status station_line reference_line")
+      == ["A|1000.000|2010.000|placed|2|3", "B|1020.000|2000.000|placed|2|6"]
+    expect run.stderr == "line 6: message 6 follows message 4: {break_advice}"
+    expect run.exit_code == 1
+  })
 }
 
 // Puts # before each line that's refused, and runs the command again.
