@@ -319,6 +319,30 @@ test "a lost move is warned of, though the corner is still placed" with scenario
   })
 }
 
+test "shots that are sent again are warned of, since a VOID reaches only the copies"
+    with scenarios {
+  input = """
+    410001+UNITS 42....+M 43....+GON
+    110002+S1 84....+01000000 85....+02000000
+    410003+REF 21....+00000000 44....+00000000
+    110004+A 21....+00000000 22....+10000000 31....+00010000
+    110005+B 21....+10000000 22....+10000000 31....+00020000
+    110004+A 21....+00000000 22....+10000000 31....+00010000
+    110005+B 21....+10000000 22....+10000000 31....+00020000
+    410006+VOID 42....+00000004 43....+00000005
+
+    """
+  with_tool(() => {
+    run = run_command("- --upload up.gsi", input: input)
+    expect streams.columns(run.stdout, "point status correction_lines")
+      == ["A|placed|", "B|placed|", "A|void|8", "B|void|8"]
+    expect read_file("up.gsi")
+      == "110001+A 81..10+01000000 82..10+02010000\r\n110002+B 81..10+01020000 82..10+02000000\r\n"
+    expect run.stderr == "line 6: message 4 follows message 5: {break_advice}"
+    expect run.exit_code == 1
+  })
+}
+
 // Puts # before each line that's refused, and runs the command again.
 fn check_against_model(take day: List<Line>) {
   loop {
