@@ -78,8 +78,11 @@ pub data Direction { circle: Angle, target: Target }
 pub data Sight { name: Name, circle: Angle, zenith: Angle, distance: Length, pole: Length? }
 pub type Fix = pole(Length) | direction(Direction) | rename(Name) | void
 
+// A message number from 9998 round to 3.
+pub type NearZero = Int where -2 <= it <= 3
+
 // What happens to the message numbers at a comment.
-pub type Jump = new_job | repeat_last | lose_one | near_the_end
+pub type Jump = new_job | repeat_last | lose_one | near_the_end | to(NearZero)
 
 // In a generated step, a fix's ends pick from the shots before it. In a day, they're message
 // numbers.
@@ -120,6 +123,7 @@ pub fn from_steps(steps: [Step]) -> List<Line> {
       :comment(some(:new_job)) => 1
       :comment(some(:repeat_last)) => next - 1
       :comment(some(:near_the_end)) => 9998
+      :comment(some(:to(number))) => number
       else => next + 1
     }
   }

@@ -1,7 +1,9 @@
 import server/scenarios { CommandResult, check_all_or_nothing, read_file, run_command, write_file }
-import ./days { Angle, Direction, Length, Line, Place, Sight, Step, Units }
+import ./days { Angle, Direction, Length, Line, NearZero, Place, Sight, Step, Units }
 import ./model
-import ./streams { begin, close, correction, metres, pole, reference, shot, station, stream }
+import ./streams {
+  begin, close, correction, metres, numbered, pole, reference, shot, station, stream,
+}
 
 const header = "point,east,north,height,status,plot,corner,outline,repeats_line,line,"
   + "units_line,station_line,reference_line,pole_line,correction_lines,message\n"
@@ -343,6 +345,25 @@ test "shots that are sent again are warned of, since a VOID reaches only the cop
   })
 }
 
+test "numbers run on by one, or from 9999 to 0 or 1, and any other step is a break" with scenarios {
+  before = each(0, 1, 2, 9998, 9999)
+  after = each(0, 1, 2, 9998, 9999)
+  is_unbroken = (before, after) is (0, 1) | (1, 2) | (9998, 9999) | (9999, 0) | (9999, 1)
+  with_tool(() => {
+    run = decode(["#", numbered(before, pole(2)), "", "# lunch", numbered(after, shot("A"))])
+    warning = "line 5: message {after} follows message {before}: {break_advice}"
+    unplaced = "line 5: point A is unplaced: no station came before it\n"
+    expect run.stderr == if is_unbroken { unplaced } else { warning + unplaced }
+  })
+}
+
+test "a refused stream lists no breaks" with scenarios {
+  with_tool(() => {
+    expect decode([station(0, 0), "# lost", shot("A"), "41NNNN+RFE"])
+      == CommandResult { exit_code: 2, stderr: "line 4: there's no code RFE\n{advice}" }
+  })
+}
+
 // Puts # before each line that's refused, and runs the command again.
 fn check_against_model(take day: List<Line>) {
   loop {
@@ -400,4 +421,21 @@ test "any day's table, warnings and upload agree with the model" (
   }
 
   with_tool(() => check_against_model(days.from_steps(steps)))
+}
+
+// The numbers jump far more often here, to where they wrap, and with no comment in between.
+test "a day whose numbers keep breaking agrees with the model" (
+  sight: Sight,
+  generated: List<(Step, NearZero?, NearZero?)>,
+) with scenarios {
+  var steps = setting_up()
+  for (step, number, shot_number) in generated {
+    if number is some(next) { steps.push(:comment(:to(next))) }
+    steps.push(step)
+    if shot_number is some(next) { steps.push(:comment(:to(next))) }
+    steps.push(:shoot(sight))
+  }
+
+  day = days.from_steps(steps).filter(line => line.step is not :comment(_))
+  with_tool(() => check_against_model(day))
 }

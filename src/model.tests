@@ -12,6 +12,12 @@ fn latest(day: [Line], at: Int, is_wanted: fn(Step) -> Bool) -> Int? {
 
 fn last_move(day: [Line], at: Int) -> Int? { latest(day, at, step => step is :move(_)) }
 
+// The numbers of the message before this line's, and of its own.
+fn number_step(day: [Line], at: Int) -> (Int, Int)? {
+  if day[at].step is :comment(_) { return none }
+  (try day[..at].last_where(line => line.step is not :comment(_))?.number, day[at].number)
+}
+
 // Counts back one message at a time, and through any that were lost.
 fn named_shot(day: [Line], at: Int, number: Int) -> Int? {
   var later = day[at].number, left = (later - number).floor_mod(10_000)
@@ -244,6 +250,13 @@ fn Row.csv(self, day: [Line], rows: [Row]) -> Text {
 
 fn warnings(day: [Line], rows: [Row], at: Int) -> List<Text> {
   var texts = List<Text>()
+  if number_step(day, at) is some((before, number))
+      and number != before + 1
+      and (before, number) is not (9999, 0 | 1) {
+    advice = "check for lost or resent lines, or a new job"
+    texts.push("message {number} follows message {before}: {advice}")
+  }
+
   if rows.first_where(row => row.at == at) is some(row) {
     point = row.point.spelling
     if row.lack is some(lack) { texts.push("point {point} is unplaced: {lack}") }
