@@ -14,11 +14,6 @@
   yesterday's shots from 40 on, with no warning. We could refuse to count back past any drop but that
   from 9999, and yesterday's shots would then have to be corrected in yesterday's lines. Yesterday's
   station and direction stay in force too.
-- **Does the instrument ever send a run of messages again?** We take such a run for a new job, so a
-  later VOID strikes out only the copies, and the first ones are uploaded with no warning. A run with
-  just one shot gets its correction refused, even if it really is a new job.
-- **Should a gap in the message numbers be a warning?** It isn't, in case the instrument skips numbers
-  by itself. So if a move's line is lost, the shots after it are placed from the station before.
 - **How near may a reference mark be?** We refuse only one that's under a millimetre away, though one
   at a few centimetres gives a poor direction too.
 - **Is a corner that's shot again within its own outline a new corner?** We count it, and warn of the
@@ -34,6 +29,8 @@
 5. A repeated number never silently replaces an earlier corner.
 6. The upload leads back to the same coordinates that the table shows.
 7. A message that can't be understood is never skipped or guessed at.
+8. Whenever a table is written, every break in the message numbers has its warning, and an unbroken
+   stream has none.
 
 ## Other rules
 - A word's own unit wins over UNITS. `units_line` is the UNITS in force, whether or not it was used.
@@ -54,5 +51,7 @@
   corner is unplaced. Only a VOID or a RENAME of that corner passes the number on.
 - A BEGIN inside an outline leaves that outline open. A stray CLOSE or a plot name that's used again
   is a warning, and the two outlines stay apart.
+- Warnings come in line order, and a break's is first on its line. A refused stream lists only its
+  refusals.
 - A stream with no shots is refused. So is an upload that would overwrite the table, or any
   day's stream: a file with a readable line that has a word other than 11 and 81–83.

@@ -22,7 +22,7 @@ later message may correct a shot.
 | Exit code | Meaning |
 |-|-|
 | 0 | There's nothing to look into. |
-| 1 | The output was written, with warnings about unplaced shots, repeated numbers or outlines. |
+| 1 | The output was written, with warnings about message numbers, unplaced shots, repeated point numbers or outlines. |
 | 2 | The stream or the command line was refused, and nothing was written. |
 | 3 | The output couldn't be written. |
 
@@ -65,11 +65,25 @@ for later shots. A shot with a distance of 0 wasn't measured, and stays unplaced
 
 A message that can't be understood, or that has no line ending, may have been a move or a correction.
 So it's listed, and nothing is written until it's mended or has a `#` before it. Don't leave out a move
-or a setting that way: later shots would be worked out from the one before, with no warning.
+or a setting that way: later shots would be worked out from the one before, and the only warning
+would be for the gap in the message numbers.
 
 The stream has no checksum, so a digit that turns into another goes unnoticed, and so does the loss of
-a name's character or an optional word. A gap in the message numbers isn't reported, so nor is the
-loss of a whole line.
+a name's character or an optional word.
+
+### Breaks in the message numbers
+The first message may have any number. Each later one, of any kind, should have one more than the
+message before, or 0 or 1 after 9999. A gap, the same number again or a drop gets a warning:
+
+    line 6: message 6 follows message 4: check for lost or resent lines, or a new job
+
+It changes nothing in the table or the upload, so look into it before you stake out:
+- **If a line was lost,** restore it. It may have been a move, a setting or a correction.
+- **If lines were sent again,** put `#` before the copies. Otherwise a correction may reach only them.
+- **If a new job begins,** check that it sets up its own station.
+
+A resent run can't be told from a new job. A lost message 0 can't be seen, and nor can lines that were
+lost at either end of the stream.
 
 ## The output
 The table is CSV, with a row for every shot. In a spreadsheet, import `point` and `plot` as text, or
@@ -100,6 +114,8 @@ These are proved, for the calls that don't panic:
   replaces no other. Once it has a direction, nothing but a correction changes it.
 - **Moves.** A direction from before a move is never used after it. Of the shots already taken, a REF
   reaches just those that are waiting at its own station. A FIXREF never covers two stations.
+- **Message numbers.** Every break is noted once, with its line and its two numbers, and an unbroken
+  stream has none. Printing a warning for each is only tested.
 - **Corrections.** One makes its change to every shot between its ends, adds its line to them, and
   changes no other shot and no setting in force. Its ends are shots at most 9,999 message numbers back,
   counting messages of every kind. No message alters a shot's readings or station, or brings a void

@@ -1,9 +1,9 @@
 import cli
 import io
-import ./corners
+import ./corners { Warning }
 import ./outlines
 import ./report
-import ./survey { Survey }
+import ./survey { Break, Survey }
 import ./upload
 
 // Decodes a surveying instrument's stream into a table of plot corners.
@@ -62,6 +62,14 @@ fn read_survey(input: [u8]) -> Survey {
   job
 }
 
+fn break_warning(step: Break) -> Warning {
+  advice = "check for lost or resent lines, or a new job"
+  Warning {
+    line: step.line,
+    text: "message {step.number} follows message {step.previous}: {advice}",
+  }
+}
+
 fn check_upload_target(path: Path) {
   if io.stat(path)?.kind is not some(:file) { return }
   if io.is_same_file(path, "/dev/stdout") { fail Refused.onto_table }
@@ -99,8 +107,9 @@ fn main() -> u8 {
   plots = outlines.follow(job.plot_markers, found)
 
   // The warnings go first, so that they're seen even if the table's reader goes away.
-  var warnings = found.flat_map(corner => corner.warnings()) + plots.warnings
-  warnings.sort_by(warning => warning.line)
+  var warnings =
+    job.breaks.map(break_warning) + found.flat_map(corner => corner.warnings()) + plots.warnings
+  warnings.sort_by(warning => warning.line)  // It's stable, so a break stays first on its line.
   for warning in warnings { io.print_error("line {warning.line}: {warning.text}") }
 
   if options.upload is some(target) {

@@ -3,7 +3,7 @@
 
 import ./messages { Change, Correction, Message, PlotCode, Reading, Reference, Station }
 import ./units { Length, Metres, Units }
-import ./words { MessageNumber }
+import ./words { MessageNumber, message_numbers }
 
 // A value, and the line of the message that gave it.
 pub data Sourced<T> { value: T, line: Size }
@@ -21,6 +21,15 @@ fn Settings.setup(self) -> Size { @station?.line else 0 }
 spec fn has_no_stale_direction(settings: Settings) -> Bool {
   if settings.reference is some(reference) { settings.setup() < reference.line } else { true }
 }
+
+const last_number = message_numbers - 1
+
+fn is_break(previous: MessageNumber, number: MessageNumber) -> Bool {
+  if previous == last_number { number > 1 } else { number != previous + 1 }
+}
+
+// A message whose number doesn't run on from that of the message before.
+pub data Break { line: Size, previous: MessageNumber, number: MessageNumber }
 
 // Message numbers start again after 9999, and in a new job. The round counts how often they have.
 pub data Serial { round: Int = 0, number: MessageNumber = 0 }
@@ -52,9 +61,10 @@ pub type Survey {
   pub readonly settings: Settings = Settings {},
   pub readonly shots: List<Shot> = [],
   pub readonly plot_markers: List<PlotMarker> = [],
+  pub readonly breaks: List<Break> = [],
   setup_start: Size = 0,       // the index of the first shot since the instrument last moved
   serial: Serial = Serial {},  // of the latest message, of any kind
-  line: Size = 0,              // of that message too
+  line: Size = 0,              // of that message too, and 0 before the first
 }
   // No direction that was recorded before a move is used after it.
   claim has_no_stale_direction(@settings)
@@ -109,7 +119,11 @@ pub Refusal is Shown {
   }
 }
 
-pub fn Survey.new() -> Survey { Survey {} }
+pub fn Survey.new() -> Survey {
+  claim result.line == 0 and result.breaks.is_empty()
+
+  Survey {}
+}
 
 fn Survey.move_to(edit self, station: Sourced<Station>) {
   require station.line > @settings.setup()
@@ -404,13 +418,25 @@ spec fn is_applied(before: Survey, after: Survey, source: Source, message: Messa
   }
 }
 
+// The first message may have any number. Each later one should have the next, though 0 may be
+// skipped.
+spec fn has_noted_break(before: Survey, after: Survey, line: Size, number: MessageNumber) -> Bool {
+  previous = before.serial.number
+  if before.line == 0 or number == (previous + 1) % 10_000 or (previous == 9999 and number == 1) {
+    after.breaks == before.breaks
+  } else {
+    after.breaks == before.breaks + [Break { line, previous, number }]
+  }
+}
+
 fn Survey.apply(edit self, source: Source, message: Message) {
   require source.line > @settings.setup(), source.line > @line, source.serial >= @serial
 
   claim if succeeds { is_applied(old self, self, source, message) }
   claim if fails { @settings == old @settings and @shots == old @shots }
   claim succeeds == is_acceptable(old self, source, message)
-  claim @serial == source.serial
+  claim @serial == source.serial and @line == source.line
+  claim has_noted_break(old self, self, source.line, source.serial.number)
 
   // A shot that has its direction is changed by nothing but a correction.
   claim @shots.size >= old @shots.size
@@ -427,9 +453,13 @@ fn Survey.apply(edit self, source: Source, message: Message) {
     @settings.station == old @settings.station
   }
 
-  @serial = source.serial
-  @line = source.line
   line = source.line
+  if @line > 0 and is_break(@serial.number, source.serial.number) {
+    @breaks.push(Break { line, previous: @serial.number, number: source.serial.number })
+  }
+
+  @serial = source.serial
+  @line = line
   match message {
     :units(value) => @settings.units = Sourced { value, line }
     :station(value) => @move_to(Sourced { value, line })
@@ -476,7 +506,12 @@ pub fn Survey.read_line(edit self, line: Size, bytes: [u8]) {
       and is_next(old @serial, @serial, block.number)
   }
 
-  // One that can be read is refused only for an unsound correction, or a REF with no direction.
+  // Every break in the numbers is noted, and nothing else is.
+  claim if succeeds and not is_ignored(bytes) {
+    @line == line and line > 0 and has_noted_break(old self, self, line, @serial.number)
+  }
+
+  // A line that can be read is refused only for an unsound correction, or a REF with no direction.
   claim if not is_ignored(bytes)
       and bytes.trim().utf8() is some(text)
       and words.read_block(text) returns block

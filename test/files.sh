@@ -43,6 +43,7 @@ done
 [ ! -c /dev/full ] || expect_exit 3 "$PROGRAM" day.gsi > /dev/full
 
 # This table is larger than a pipe holds, so its reader is gone before it ends.
-awk 'NR < 3; END { for (i = 0; i < 20000; i++) print "110003+" i, $2, $3, $4 }' day.gsi > long.gsi
+awk 'NR < 3; END { for (i = 0; i < 20000; i++) print sprintf("11%04d+%d", (i + 3) % 10000, i), $2, $3, $4 }' \
+  day.gsi > long.gsi
 { expect_exit 3 "$PROGRAM" long.gsi; touch reported; } | true
 [ -e reported ]

@@ -14,14 +14,18 @@ repeat() { awk -v n=$count -v format="$1\n" 'BEGIN { for (i = 0; i < n; i++) pri
 printf '%s\n' "110001+S $place" "410002+REF $direction" "110003+FIRST $reading" > shots.gsi
 repeat "110004+%d $reading" >> shots.gsi
 
+# Each repeated message number is a break, so every run exits with 1. The first argument is how many
+# other warnings there should be.
 failed=0
 check() {
   { cat shots.gsi; repeat "$2"; } > long.gsi
   code=0
   timeout 20 "$PROGRAM" long.gsi > corners.csv 2> warnings.txt || code=$?
   placed=$(grep -c '^[0-9]*,0.000,10.000,,placed,' corners.csv || true)
-  if [ "$code" != "$1" ] || [ "$placed" != $count ]; then
-    echo "$2: exit code $code, with $placed corners placed" >&2
+  breaks=$(grep -c ' follows message ' warnings.txt || true)
+  others=$(grep -vc ' follows message ' warnings.txt || true)
+  if [ "$code $placed $breaks $others" != "1 $count $((2 * (count - 1))) $1" ]; then
+    echo "$2: exit code $code, with $placed corners placed, $breaks breaks and $others other warnings" >&2
     failed=1
   fi
 }
@@ -30,8 +34,8 @@ check 0 "410005+UNITS 42....+M 43....+GON"
 check 0 "110005+S $place"
 check 0 "410005+REF $direction"
 check 0 "410005+POLE 87...0+00002000"
-check 1 "410005+BEGIN 42....+%d"
-check 1 "410005+CLOSE"
+check $count "410005+BEGIN 42....+%d"
+check $count "410005+CLOSE"
 check 0 "410005+FIXPOLE 42....+00000003 87...0+00002000"
 check 0 "410005+FIXREF 42....+00000003 $direction"
 check 0 "410005+RENAME 42....+00000003 11....+A%d"
