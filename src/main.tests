@@ -364,6 +364,31 @@ test "a refused stream lists no breaks" with scenarios {
   })
 }
 
+const two_jobs = """
+  410037+UNITS 42....+M 43....+GON
+  110038+S1 84....+01000000 85....+02000000
+  410039+REF 21....+00000000 44....+00000000
+  110040+A 21....+00000000 22....+10000000 31....+00010000
+  110041+B 21....+10000000 22....+10000000 31....+00020000
+  410001+UNITS 42....+M 43....+GON
+  110002+S2 84....+01060000 85....+02030000
+  410003+REF 21....+00000000 44....+00000000
+  110004+C 21....+00000000 22....+10000000 31....+00010000
+  110005+D 21....+10000000 22....+10000000 31....+00020000
+
+  """
+
+test "a slip in a VOID doesn't strike out yesterday's shots" with scenarios {
+  with_tool(() => {
+    expect run_command("-", input: "{two_jobs}410006+VOID 42....+00000040 43....+00000005\n")
+      == CommandResult {
+        exit_code: 2,
+        stderr: "line 11: counting back from this message's number, 40 is in an earlier job\n"
+          + advice,
+      }
+  })
+}
+
 // Puts # before each line that's refused, and runs the command again.
 fn check_against_model(take day: List<Line>) {
   loop {
