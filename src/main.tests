@@ -389,6 +389,67 @@ test "a slip in a VOID doesn't strike out yesterday's shots" with scenarios {
   })
 }
 
+test "a new job is warned of, and its own shots can be corrected" with scenarios {
+  with_tool(() => {
+    run = run_command("-", input: "{two_jobs}410006+VOID 42....+00000004 43....+00000005\n")
+    expect streams.columns(run.stdout, "point status correction_lines")
+      == ["A|placed|", "B|placed|", "C|void|11", "D|void|11"]
+    expect run.stderr == "line 6: message 1 follows message 41: {break_advice}"
+    expect run.exit_code == 1
+  })
+}
+
+const up_to_9999 = """
+  419995+UNITS 42....+M 43....+GON
+  119996+S1 84....+01000000 85....+02000000
+  419997+REF 21....+00000000 44....+00000000
+  119998+A 21....+00000000 22....+10000000 31....+00010000
+  119999+B 21....+10000000 22....+10000000 31....+00020000
+
+  """
+
+test "a step from 9999 to 1 is neither a break nor a new job" with scenarios {
+  rest = """
+
+    # lunch
+    110001+C 21....+20000000 22....+10000000 31....+00030000
+    410002+VOID 42....+00009999 43....+00000001
+
+    """
+  with_tool(() => {
+    run = run_command("-", input: up_to_9999 + rest)
+    expect streams.columns(run.stdout, "point status correction_lines")
+      == ["A|placed|", "B|void|9", "C|void|9"]
+    expect run.stderr == "" and run.exit_code == 0
+  })
+}
+
+test "a step from 9999 to 3 is a break in the same job" with scenarios {
+  rest = """
+    110003+C 21....+20000000 22....+10000000 31....+00030000
+    410004+VOID 42....+00009999 43....+00000003
+
+    """
+  with_tool(() => {
+    run = run_command("-", input: up_to_9999 + rest)
+    expect streams.columns(run.stdout, "point status correction_lines")
+      == ["A|placed|", "B|void|7", "C|void|7"]
+    expect run.stderr == "line 6: message 3 follows message 9999: {break_advice}"
+    expect run.exit_code == 1
+  })
+}
+
+test "settings, waiting shots, an open outline and point numbers outlast a job" with scenarios {
+  yesterday: List<Text> = [station(0, 0), pole(2), begin("P"), shot("A"), shot("B")]
+  today: List<Text> = [reference(0), shot("C"), shot("A"), close()]
+  with_tool(() => {
+    run = run_command("-", input: stream(yesterday) + stream(today))
+    expect streams.columns(run.stdout, "station_line pole_line reference_line outline")
+      == List.filled(4, Text("1|2|6|closed"))
+    expect streams.columns(run.stdout, "point repeats_line") == ["A|", "B|", "C|", "A|4"]
+  })
+}
+
 // Puts # before each line that's refused, and runs the command again.
 fn check_against_model(take day: List<Line>) {
   loop {

@@ -18,6 +18,17 @@ fn number_step(day: [Line], at: Int) -> (Int, Int)? {
   (try day[..at].last_where(line => line.step is not :comment(_))?.number, day[at].number)
 }
 
+// A number that's higher than the correction's own lies before the latest drop.
+fn is_in_earlier_job(day: [Line], at: Int, number: Int) -> Bool {
+  for i in reverse 0..at + 1 {
+    if number_step(day, i) is some((before, after)) and after < before {
+      return number > day[at].number and before != 9999
+    }
+  }
+
+  false
+}
+
 // Counts back one message at a time, and through any that were lost.
 fn named_shot(day: [Line], at: Int, number: Int) -> Int? {
   var later = day[at].number, left = (later - number).floor_mod(10_000)
@@ -65,6 +76,12 @@ fn direction_refusal(day: [Line], move_at: Int?, direction_at: Int) -> Text? {
 pub fn refusal(day: [Line], at: Int) -> Text? {
   if day[at].step is :orient(_) { return direction_refusal(day, last_move(day, at), at) }
   :fix(fix, first, last) = day[at].step else return none
+
+  for number in [first, last] {
+    if is_in_earlier_job(day, at, number) {
+      return "counting back from this message's number, {number} is in an earlier job"
+    }
+  }
 
   var ends = List<Int>()
   for number in [first, last] {

@@ -225,9 +225,39 @@ test "a round of numbers begins at any kind of message" {
 }
 
 test "a correction reaches back 9,999 messages, and no further" {
-  before: List<Text> = [numbered(5, shot("A")), numbered(0, pole(2))]
+  before: List<Text> = [numbered(5, shot("A")), numbered(9999, pole(2)), numbered(0, pole(2))]
   expect surveyed(before + [numbered(4, correction("VOID", 5))]).shots[0].is_void
   expect surveyed(
     before + [numbered(each(5, 6), correction("VOID", 5))]
   ) fails Refusal.no_such_shot(5)
+}
+
+// The shot may itself come after a drop, and the last drop may be at the correction or before it.
+test "a correction of any kind reaches past a drop only if that's from 9999" (
+  one: MessageNumber,
+  other: MessageNumber,
+  third: MessageNumber,
+) {
+  [number, target, peak] = [one, other, third].sorted() else panic("there are three")
+  if number == target { return }
+
+  (code, rest) = each(
+    ("FIXPOLE", metres(87, 1)),
+    ("FIXREF", "{gon(21, 0)} {gon(44, 100)}"),
+    ("RENAME", "11....+B"),
+    ("VOID", ""),
+  )
+  dropped_from = each(peak, 9999)
+  day: List<Text> = [
+    numbered(each(0, 9998, 9999), station(0, 0)),
+    numbered(target, shot("A")),
+    numbered(dropped_from, pole(2)),
+    each("#", numbered(0, pole(2))),
+    numbered(number, correction(code, target, rest: rest)),
+  ]
+  if dropped_from == 9999 {
+    expect surveyed(day).shots[0].correction_lines == [5]
+  } else {
+    expect surveyed(day) fails
+  }
 }
