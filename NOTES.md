@@ -9,11 +9,6 @@
   reset the horizontal circle in between.
 - **Which corner should a repeated number find in the field?** We keep both in the table, upload
   only the earlier one, and warn. That goes for a corner that's shot again for a neighbouring plot too.
-- **May a correction reach into the job before?** A new job looks just like numbers that passed 9999
-  with messages lost. So if today's message 6 voids 40 to 5, in mistake for 4 to 5, it strikes out
-  yesterday's shots from 40 on, with no warning. We could refuse to count back past any drop but that
-  from 9999, and yesterday's shots would then have to be corrected in yesterday's lines. Yesterday's
-  station and direction stay in force too.
 - **How near may a reference mark be?** We refuse only one that's under a millimetre away, though one
   at a few centimetres gives a poor direction too.
 - **Is a corner that's shot again within its own outline a new corner?** We count it, and warn of the
@@ -31,6 +26,7 @@
 7. A message that can't be understood is never skipped or guessed at.
 8. Whenever a table is written, every break in the message numbers has its warning, and an unbroken
    stream has none.
+9. A correction never changes a shot of another job.
 
 ## Other rules
 - A word's own unit wins over UNITS. `units_line` is the UNITS in force, whether or not it was used.
@@ -45,8 +41,12 @@
   than the one before. A correction counts back from its own number, so an end that's higher lies in
   the round before, and any other in its own. It reaches back at most 9,999 numbers. If an end is
   missing from its round, an earlier round's shot is never taken for it.
-- A correction is refused if an end isn't an earlier shot, if two shots in a row have an end's
-  message number, or if its ends are reversed. Where corrections overlap, the later holds.
+- A correction is refused if an end isn't an earlier shot of its own job, if two shots in a row have
+  an end's message number, even in two jobs, or if its ends are reversed. If either end counts back
+  into an earlier job, that's the reason given, whether or not it's a shot there. Where corrections
+  overlap, the later holds.
+- A line that can't be read isn't counted, so a correction that depends on it may be refused too,
+  until the line is mended.
 - A point number belongs to the corner that got it first, by a shot or by a RENAME, even while that
   corner is unplaced. Only a VOID or a RENAME of that corner passes the number on.
 - A BEGIN inside an outline leaves that outline open. A stray CLOSE or a plot name that's used again

@@ -85,6 +85,13 @@ It changes nothing in the table or the upload, so look into it before you stake 
 A resent run can't be told from a new job. A lost message 0 can't be seen, and nor can lines that were
 lost at either end of the stream.
 
+### Jobs
+A drop from 9999, to any number, stays in the same job, and any other drop begins a new one. Settings,
+waiting shots, open outlines and point numbers carry over into it.
+
+A correction is refused if either of its ends falls in an earlier job. Correct an earlier job at the
+end of its own lines, with its own next message number.
+
 ## The output
 The table is CSV, with a row for every shot. In a spreadsheet, import `point` and `plot` as text, or
 `007` becomes 7 and a name that starts with `=` is run as a formula.
@@ -118,8 +125,8 @@ These are proved, for the calls that don't panic:
   stream has none. Printing a warning for each is only tested.
 - **Corrections.** One makes its change to every shot between its ends, adds its line to them, and
   changes no other shot and no setting in force. Its ends are shots at most 9,999 message numbers back,
-  counting messages of every kind. No message alters a shot's readings or station, or brings a void
-  shot back.
+  counting messages of every kind, and it never changes a shot of another job. No message alters a
+  shot's readings or station, or brings a void shot back.
 - **Refusals.** A line that's been read is refused exactly when it's a REF or a correction that
   NOTES.md rules out. After any line is refused, neither the table nor the upload is written. Which
   lines can be read, which are comments, and noticing an unended one are only tested.

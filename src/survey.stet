@@ -31,17 +31,22 @@ fn is_break(previous: MessageNumber, number: MessageNumber) -> Bool {
 // A message whose number doesn't run on from that of the message before.
 pub data Break { line: Size, previous: MessageNumber, number: MessageNumber }
 
-// Message numbers start again after 9999, and in a new job. The round counts how often they have.
-pub data Serial { round: Int = 0, number: MessageNumber = 0 }
+// Message numbers start again in a new job, and after 9999. The round counts how often they have in
+// this job.
+pub data Serial { job: Int = 0, round: Int = 0, number: MessageNumber = 0 }
 
 pub Serial is Ordered
 
 fn Serial.followed_by(self, number: MessageNumber) -> Serial {
-  Serial { round: if number < @number { @round + 1 } else { @round }, number }
+  if number >= @number { return Serial { ..self, number } }
+  if @number == last_number { return Serial { ..self, round: @round + 1, number } }
+  Serial { job: @job + 1, number }
 }
 
 fn Serial.back_to(self, number: MessageNumber) -> Serial {
-  Serial { round: if number > @number { @round - 1 } else { @round }, number }
+  if number <= @number { return Serial { ..self, number } }
+  if @round == 0 and @job > 0 { fail Refusal.in_earlier_job(number) }
+  Serial { ..self, round: @round - 1, number }
 }
 
 pub data Source { line: Size, serial: Serial, text: Text }
@@ -81,6 +86,7 @@ pub type Survey {
 
   claim is_in_order(@shots)
   claim every shot in @shots { shot.source.serial <= @serial }
+  claim @serial.round >= 0 and every shot in @shots { shot.source.serial.round >= 0 }
 
   // No two shots got their point numbers on one line, so it's always clear which had a number
   // first.
@@ -101,6 +107,7 @@ spec fn is_in_order(shots: [Shot]) -> Bool {
 pub type Refusal =
   | no_station
   | mark_at_station
+  | in_earlier_job(MessageNumber)
   | no_such_shot(MessageNumber)
   | sent_twice(MessageNumber)
   | backwards
@@ -111,6 +118,8 @@ pub Refusal is Shown {
     match self {
       :no_station => "a reference direction needs a station"
       :mark_at_station => "the reference mark is at the station, so it gives no direction"
+      :in_earlier_job(number) =>
+        "counting back from this message's number, {number} is in an earlier job"
       :no_such_shot(number) => "counting back from this message's number, {number} isn't a shot"
       :sent_twice(number) => "two shots in a row have the message number {number}"
       :backwards => "the correction's first shot comes after its last"
@@ -236,7 +245,11 @@ spec fn is_latest(shots: [Shot], at: Int, number: Int) -> Bool {
     and every i in at + 1..shots.size { shots[i].source.serial.number != number }
 }
 
-// How many messages `shot` came before `source`, counting those that were lost.
+spec fn is_in_job_of(shot: Shot, source: Source) -> Bool {
+  shot.source.serial.job == source.serial.job
+}
+
+// How many messages a shot of the same job came before `source`, counting those that were lost.
 spec fn age(shot: Shot, source: Source) -> Int {
   rounds = source.serial.round - shot.source.serial.round
   rounds * 10_000 + source.serial.number - shot.source.serial.number
@@ -247,8 +260,15 @@ spec fn named_age(number: Int, source: Source) -> Int {
   (source.serial.number - number).floor_mod(10_000)
 }
 
+spec fn is_named(shot: Shot, source: Source, number: Int) -> Bool {
+  is_in_job_of(shot, source) and age(shot, source) == named_age(number, source)
+}
+
 spec fn is_covered(shot: Shot, source: Source, correction: Correction) -> Bool {
-  named_age(correction.last, source) <= age(shot, source) <= named_age(correction.first, source)
+  is_in_job_of(shot, source)
+    and named_age(correction.last, source)
+      <= age(shot, source)
+      <= named_age(correction.first, source)
 }
 
 spec fn is_corrected(before: Shot, after: Shot, line: Size, change: Change) -> Bool {
@@ -278,7 +298,7 @@ spec fn is_corrected(before: Shot, after: Shot, line: Size, change: Change) -> B
 // Whether `number` names the shot at `at`, and leaves no doubt.
 spec fn is_end(shots: [Shot], at: Int, source: Source, number: Int) -> Bool {
   0 <= at < shots.size
-    and age(shots[at], source) == named_age(number, source)
+    and is_named(shots[at], source, number)
     and (at == 0 or shots[at - 1].source.serial.number != number)
     and (at + 1 == shots.size or shots[at + 1].source.serial != shots[at].source.serial)
 }
@@ -330,8 +350,8 @@ fn Survey.correct(edit self, source: Source, correction: Correction) {
 
   // Both ends are shots of the round that it counts back to, and it reaches nothing beyond them.
   claim if succeeds {
-    (old @shots).any(shot => age(shot, source) == named_age(correction.first, source))
-      and (old @shots).any(shot => age(shot, source) == named_age(correction.last, source))
+    (old @shots).any(shot => is_named(shot, source, correction.first))
+      and (old @shots).any(shot => is_named(shot, source, correction.last))
   }
 
   claim every i, before in old @shots {
@@ -358,8 +378,11 @@ fn Survey.correct(edit self, source: Source, correction: Correction) {
 
   claim succeeds == is_sound(old @shots, source, correction)
 
-  first = find_shot(@shots, source.serial.back_to(correction.first))
-  last = find_shot(@shots, source.serial.back_to(correction.last))
+  // An end in an earlier job is the reason to give, whatever is wrong with the other.
+  from = source.serial.back_to(correction.first)
+  to = source.serial.back_to(correction.last)
+  first = find_shot(@shots, from)
+  last = find_shot(@shots, to)
   if first > last { fail Refusal.backwards }
   if correction.change is :reference(reference) {
     settings = @shots[first].settings
@@ -431,6 +454,7 @@ spec fn has_noted_break(before: Survey, after: Survey, line: Size, number: Messa
 
 fn Survey.apply(edit self, source: Source, message: Message) {
   require source.line > @settings.setup(), source.line > @line, source.serial >= @serial
+  proved require source.serial.round >= 0
 
   claim if succeeds { is_applied(old self, self, source, message) }
   claim if fails { @settings == old @settings and @shots == old @shots }
@@ -474,10 +498,16 @@ fn Survey.apply(edit self, source: Source, message: Message) {
   }
 }
 
-// `after` is the first serial from `before` on that has this number.
+// A drop from any number but 9999 begins a job. Otherwise, `after` is the first serial from
+// `before` on that has this number.
 spec fn is_next(before: Serial, after: Serial, number: Int) -> Bool {
   after.number == number
-    and 0 <= (after.round - before.round) * 10_000 + after.number - before.number < 10_000
+    and if number < before.number < 9999 {
+      after.job == before.job + 1 and after.round == 0
+    } else {
+      after.job == before.job
+        and 0 <= (after.round - before.round) * 10_000 + after.number - before.number < 10_000
+    }
 }
 
 pub fn is_ignored(line: [u8]) -> Bool { line.trim().is_empty() or line.trim().starts_with("#") }
@@ -493,6 +523,17 @@ pub fn Survey.read_line(edit self, line: Size, bytes: [u8]) {
       and after.settings.units == before.settings.units
       and after.settings.station == before.settings.station
       and (after.is_void or not before.is_void)
+  }
+
+  // No correction changes a shot of another job. Only a REF can, if the shot was waiting for one.
+  claim every i, before in old @shots {
+    if before.source.serial.job != @serial.job and @shots[i] != before {
+      is_waiting(before, @settings)
+        and @shots[i] == Shot {
+          ..before,
+          settings: Settings { ..before.settings, reference: @settings.reference },
+        }
+    }
   }
 
   // A line that's accepted is blank, or a comment, or is read in the units in force and acted on.

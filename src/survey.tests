@@ -258,6 +258,6 @@ test "a correction of any kind reaches past a drop only if that's from 9999" (
   if dropped_from == 9999 {
     expect surveyed(day).shots[0].correction_lines == [5]
   } else {
-    expect surveyed(day) fails
+    expect surveyed(day) fails Refusal.in_earlier_job(target)
   }
 }
