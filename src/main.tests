@@ -450,6 +450,30 @@ test "settings, waiting shots, an open outline and point numbers outlast a job" 
   })
 }
 
+test "A, B, A is an incomplete plot, whose rows keep their places" with scenarios {
+  input = """
+    410001+UNITS 42....+M 43....+GON
+    110002+S1 84....+01000000 85....+02000000
+    410003+REF 21....+00000000 44....+00000000
+    410004+BEGIN 42....+12/3
+    110005+A 21....+00000000 22....+10000000 31....+00010000
+    110006+B 21....+10000000 22....+10000000 31....+00020000
+    110007+A 21....+00000000 22....+10000000 31....+00010000
+    410008+CLOSE
+
+    """
+  with_tool(() => {
+    run = run_command("-", input: input)
+    expect streams.columns(run.stdout, "point plot corner outline repeats_line")
+      == ["A|12/3|1|incomplete|", "B|12/3|2|incomplete|", "A|12/3|3|incomplete|5"]
+    expect run.stderr.lines() == [
+      "line 4: plot 12/3 has fewer than 3 corners",
+      "line 7: point A repeats the number from line 5, which keeps it",
+    ]
+    expect run.exit_code == 1
+  })
+}
+
 // Puts # before each line that's refused, and runs the command again.
 fn check_against_model(take day: List<Line>) {
   loop {
