@@ -474,6 +474,27 @@ test "A, B, A is an incomplete plot, whose rows keep their places" with scenario
   })
 }
 
+test "a RENAME after the CLOSE can give a plot its third number" with scenarios {
+  input = """
+    410001+UNITS 42....+M 43....+GON
+    110002+S1 84....+01000000 85....+02000000
+    410003+REF 21....+00000000 44....+00000000
+    410004+BEGIN 42....+12/3
+    110005+A 21....+00000000 22....+10000000 31....+00010000
+    110006+B 21....+10000000 22....+10000000 31....+00020000
+    110007+A 21....+20000000 22....+10000000 31....+00030000
+    410008+CLOSE
+    410009+RENAME 42....+00000007 11....+C
+
+    """
+  with_tool(() => {
+    run = run_command("-", input: input)
+    expect streams.columns(run.stdout, "point corner outline correction_lines")
+      == ["A|1|closed|", "B|2|closed|", "C|3|closed|9"]
+    expect run.stderr == "" and run.exit_code == 0
+  })
+}
+
 // Puts # before each line that's refused, and runs the command again.
 fn check_against_model(take day: List<Line>) {
   loop {

@@ -227,7 +227,7 @@ fn outline_from(day: [Line], rows: [Row], at: Int) -> Outline? {
   whole = Outline { plot, corners: corners.map(row => row.at) }
   if end == day.size or day[end].step is not :close {
     Outline { ..whole, state: "open", problem: "is never closed" }
-  } else if corners.size <= 2 {
+  } else if Name.all.count(name => corners.any(row => row.point == name)) <= 2 {
     Outline { ..whole, state: "incomplete", problem: "has fewer than 3 corners" }
   } else if corners.any(row => row.millimetres.is_empty()) {
     Outline { ..whole, state: "incomplete", problem: "has an unplaced corner" }

@@ -18,7 +18,59 @@ const fewest_corners = 3
 
 fn Outlines.warn(edit self, line: Size, take text: Text) { @warnings.push(Warning { line, text }) }
 
+spec fn are_different(one: Corner, other: Corner) -> Bool {
+  one.placement is not :void
+    and other.placement is not :void
+    and one.shot.point.value != other.shot.point.value
+}
+
+// Leaving out those that are void, these shots are all placed, and have three different numbers.
+spec fn gives_shape(found: [Corner], start: Int, end: Int) -> Bool {
+  0 <= start
+    and end <= found.size
+    and every at in start..end { found[at].placement is :placed(_) | :void }
+    and any a in start..end {
+      any b in start..end {
+        any c in start..end {
+          are_different(found[a], found[b])
+            and are_different(found[b], found[c])
+            and are_different(found[a], found[c])
+        }
+      }
+    }
+}
+
+// Whether this shot lies between a BEGIN of the plot and its CLOSE, among shots that give a shape.
+spec fn is_enclosed(markers: [PlotMarker], found: [Corner], at: Int, plot: Str) -> Bool {
+  any i in 1..markers.size {
+    (start, end) = (markers[i - 1].shots_before, markers[i].shots_before)
+    markers[i - 1].code is :begin(name)
+      and name == plot
+      and markers[i].code is :close
+      and start <= at < end
+      and gives_shape(found, start, end)
+  }
+}
+
+spec fn closes_only_shapes(members: [Member?], markers: [PlotMarker], found: [Corner]) -> Bool {
+  every at, member in members {
+    if member is some(known) and known.state is :closed {
+      is_enclosed(markers, found, at, known.plot)
+    }
+  }
+}
+
 fn Outlines.add(edit self, found: [Corner], begun: Beginning, end: Size, is_closed: Bool) {
+  claim @members.size == old @members.size
+  claim every at, member in @members {
+    if member != (old @members)[at] and member is some(known) and known.state is :closed {
+      is_closed
+        and known.plot == begun.plot
+        and begun.first_shot <= at < end
+        and gives_shape(found, begun.first_shot, end)
+    }
+  }
+
   var indexes = List<Size>()
   for at in begun.first_shot..end {
     if found[at].placement is not :void { indexes.push(at) }
@@ -42,6 +94,9 @@ fn Outlines.add(edit self, found: [Corner], begun: Beginning, end: Size, is_clos
 }
 
 pub fn follow(markers: [PlotMarker], found: [Corner]) -> Outlines {
+  // Every closed outline has three different point numbers, and all its corners are placed.
+  claim closes_only_shapes(result.members, markers, found)
+
   var outlines = Outlines { members: List.filled(found.size, none) }
   var current: Beginning? = none, first_lines = Map<Text, Size>()
   for marker in markers {

@@ -45,3 +45,29 @@ test "a stray CLOSE, an empty plot and a repeated name are reported" {
     == "3: plot A has fewer than 3 corners, 5: plot A repeats the name from line 3, "
       + "5: plot A is never closed"
 }
+
+test "four shots close a plot just when A, B and C are all left after a correction" {
+  var points = List.filled_by(4, _ => Text(each("A", "B", "C")))
+  var messages: List<Text> = [begin("P")]
+  messages += points.map(point => shot(point)) + [close()]
+  at = each(0..4)
+  match each("VOID", "RENAME", "neither") {
+    "VOID" => {
+      messages.push(correction("VOID", 4 + at))
+      points.remove(at)
+    }
+    "RENAME" => {
+      messages.push(correction("RENAME", 4 + at, rest: "11....+A"))
+      points[at] = "A"
+    }
+    else => {}
+  }
+
+  (members, warnings) = followed(messages)
+  if points.has("A") and points.has("B") and points.has("C") {
+    expect members.count("closed") == points.size and warnings == ""
+  } else {
+    expect members.count("incomplete") == points.size
+    expect warnings == "3: plot P has fewer than 3 corners"
+  }
+}
