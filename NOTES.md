@@ -27,6 +27,7 @@
 8. Whenever a table is written, every break in the message numbers has its warning, and an unbroken
    stream has none.
 9. A correction never changes a shot of another job.
+10. Every closed outline has at least three different point numbers, and all its corners are placed.
 
 ## Other rules
 - A word's own unit wins over UNITS. `units_line` is the UNITS in force, whether or not it was used.

@@ -100,10 +100,13 @@ The table is CSV, with a row for every shot. In a spreadsheet, import `point` an
 |-|-|
 | `east`, `north`, `height` | Metres on a flat grid, with no correction for curvature or map scale. A height needs words 86, 87 and 88. |
 | `status` | `placed`, `unplaced` or `void` |
-| `plot`, `corner`, `outline` | The plot, the corner's place in it, and whether it's `closed`, `open` or `incomplete` (an unplaced corner, or fewer than three) |
+| `plot`, `corner`, `outline` | The plot, the corner's place in it, and whether it's `closed`, `open` or `incomplete` (an unplaced corner, or fewer than three different point numbers) |
 | `repeats_line` | The line where another corner got this number first |
 | `line` to `correction_lines` | The lines of the shot, its units, station, direction and pole height, and its corrections |
 | `message` | The shot as it was sent |
+
+An outline is judged after all corrections, and without its void shots. A, B, A is `incomplete`, and
+A, B, C, A is `closed`.
 
 The upload has a line for each placed shot that isn't a repeat, with its east, north and height in
 millimetres. To settle a repeat, RENAME or VOID one of the two.
@@ -138,9 +141,13 @@ These are proved, for the calls that don't panic:
 - **Repeats.** Of any two corners with one number, the one that got it later is marked as a repeat and
   given a warning. No number is chosen for the upload twice, the position that's chosen is that of the
   corner that had it first, and every placed corner that isn't a repeat is chosen.
+- **Outlines.** A corner's outline is `closed` only if it lies between its plot's BEGIN and a CLOSE,
+  and the shots there that aren't void are all placed and have three different point numbers. That
+  every such outline is `closed` is only tested, as are the corners' places and the warnings.
 
-The proofs stop there. Outlines, passing each stage's results to the next, and writing the table, the
-warnings and the upload are only tested, and so is the rule that the upload matches the table.
+The proofs stop there. Noting which shots a BEGIN or a CLOSE comes between, passing each stage's
+results to the next, and writing the table, the warnings and the upload are only tested, and so is the
+rule that the upload matches the table.
 
 The tests compare every column, warning, exit code and upload with a slow model, on generated days.
 Those have every kind of message, every unit, corrections that have to be refused, and message numbers

@@ -18,10 +18,13 @@ const fewest_corners = 3
 
 fn Outlines.warn(edit self, line: Size, take text: Text) { @warnings.push(Warning { line, text }) }
 
-spec fn are_different(one: Corner, other: Corner) -> Bool {
-  one.placement is not :void
-    and other.placement is not :void
-    and one.shot.point.value != other.shot.point.value
+spec fn are_three_corners(a: Corner, b: Corner, c: Corner) -> Bool {
+  a.placement is not :void
+    and b.placement is not :void
+    and c.placement is not :void
+    and a.shot.point.value != b.shot.point.value
+    and a.shot.point.value != c.shot.point.value
+    and b.shot.point.value != c.shot.point.value
 }
 
 // Leaving out those that are void, these shots are all placed, and have three different numbers.
@@ -31,11 +34,7 @@ spec fn gives_shape(found: [Corner], start: Int, end: Int) -> Bool {
     and every at in start..end { found[at].placement is :placed(_) | :void }
     and any a in start..end {
       any b in start..end {
-        any c in start..end {
-          are_different(found[a], found[b])
-            and are_different(found[b], found[c])
-            and are_different(found[a], found[c])
-        }
+        any c in start..end { are_three_corners(found[a], found[b], found[c]) }
       }
     }
 }
@@ -60,6 +59,30 @@ spec fn closes_only_shapes(members: [Member?], markers: [PlotMarker], found: [Co
   }
 }
 
+// A corner that's shot again counts once.
+fn has_enough_corners(found: [Corner], indexes: [Size]) -> Bool {
+  proved require every at in indexes { at < found.size }
+
+  claim if result and every at in indexes { found[at].placement is not :void } {
+    any a in indexes {
+      any b in indexes {
+        any c in indexes { are_three_corners(found[a], found[b], found[c]) }
+      }
+    }
+  }
+
+  var points = List<Str>()
+  for at in indexes {
+    invariant points.size < 3 and (points.size < 2 or points[0] != points[1])
+    invariant every point in points { indexes.any(i => found[i].shot.point.value == point) }
+
+    points.push_unique(found[at].shot.point.value)
+    if points.size == fewest_corners { return true }
+  }
+
+  false
+}
+
 fn Outlines.add(edit self, found: [Corner], begun: Beginning, end: Size, is_closed: Bool) {
   claim @members.size == old @members.size
   claim every at, member in @members {
@@ -73,6 +96,13 @@ fn Outlines.add(edit self, found: [Corner], begun: Beginning, end: Size, is_clos
 
   var indexes = List<Size>()
   for at in begun.first_shot..end {
+    invariant at == begun.first_shot or at <= found.size
+    invariant every i in indexes {
+      begun.first_shot <= i < at and i < end and found[i].placement is not :void
+    }
+
+    invariant every i in begun.first_shot..at { found[i].placement is :void or indexes.has(i) }
+
     if found[at].placement is not :void { indexes.push(at) }
   }
 
@@ -80,7 +110,7 @@ fn Outlines.add(edit self, found: [Corner], begun: Beginning, end: Size, is_clos
   if not is_closed {
     state = :open
     @warn(begun.line, "plot {begun.plot} is never closed")
-  } else if indexes.size < fewest_corners {
+  } else if not has_enough_corners(found, indexes) {
     @warn(begun.line, "plot {begun.plot} has fewer than {fewest_corners} corners")
   } else if indexes.any(at => found[at].placement is :unplaced(_)) {
     @warn(begun.line, "plot {begun.plot} has an unplaced corner")
@@ -89,6 +119,15 @@ fn Outlines.add(edit self, found: [Corner], begun: Beginning, end: Size, is_clos
   }
 
   for before, at in indexes {
+    invariant @members.size == old @members.size
+    invariant every i, member in @members {
+      member == (old @members)[i]
+        or (indexes.has(i)
+          and member is some(known)
+          and known.plot == begun.plot
+          and known.state == state)
+    }
+
     @members[at] = Member { plot: begun.plot, ordinal: before + 1, state }
   }
 }
@@ -99,7 +138,14 @@ pub fn follow(markers: [PlotMarker], found: [Corner]) -> Outlines {
 
   var outlines = Outlines { members: List.filled(found.size, none) }
   var current: Beginning? = none, first_lines = Map<Text, Size>()
-  for marker in markers {
+  for at, marker in markers {
+    invariant closes_only_shapes(outlines.members, markers, found)
+    invariant if current is some(begun) {
+      at > 0
+        and markers[at - 1].code == :begin(begun.plot)
+        and markers[at - 1].shots_before == begun.first_shot
+    }
+
     if current.take() is some(begun) {
       outlines.add(found, begun, marker.shots_before, is_closed: marker.code is :close)
     } else if marker.code is :close {
