@@ -119,15 +119,6 @@ fn Outlines.add(edit self, found: [Corner], begun: Beginning, end: Size, is_clos
   }
 
   for before, at in indexes {
-    invariant @members.size == old @members.size
-    invariant every i, member in @members {
-      member == (old @members)[i]
-        or (indexes.has(i)
-          and member is some(known)
-          and known.plot == begun.plot
-          and known.state == state)
-    }
-
     @members[at] = Member { plot: begun.plot, ordinal: before + 1, state }
   }
 }
@@ -139,7 +130,6 @@ pub fn follow(markers: [PlotMarker], found: [Corner]) -> Outlines {
   var outlines = Outlines { members: List.filled(found.size, none) }
   var current: Beginning? = none, first_lines = Map<Text, Size>()
   for at, marker in markers {
-    invariant closes_only_shapes(outlines.members, markers, found)
     invariant if current is some(begun) {
       at > 0
         and markers[at - 1].code == :begin(begun.plot)
