@@ -1,19 +1,5 @@
 # Notes
 
-## Open questions
-- **Which instrument is it?** SPEC.md names none. The words follow Leica's GSI layout, and the codes
-  (UNITS, REF, BEGIN and so on) are our own. No real instrument's stream has been tried, and no
-  instrument has been given the upload.
-- **Does a late reference direction place the shots that were waiting for it?** We read "remain
-  unplaced until" as yes, provided that the instrument hasn't moved again. That assumes that nobody
-  reset the horizontal circle in between.
-- **Which corner should a repeated number find in the field?** We keep both in the table, upload
-  only the earlier one, and warn. That goes for a corner that's shot again for a neighbouring plot too.
-- **How near may a reference mark be?** We refuse only one that's under a millimetre away, though one
-  at a few centimetres gives a poor direction too.
-- **Is a corner that's shot again within its own outline a new corner?** We count it, and warn of the
-  repeat, so A, B, A is a closed plot of three corners. It could be taken for a check shot.
-
 ## Rules that must always hold
 1. A shot is worked out with the units, station, direction and pole height that were in force for
    it. A later setting never moves a corner that's already placed.

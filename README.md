@@ -33,6 +33,9 @@ value follows. A line's first word has the message's number there instead, so `1
 6, about point `007`. A number has 8 digits, and a name up to 8 ASCII characters. Both have 16 if the
 line begins with `*`. Blank lines and those that begin with `#` are passed over.
 
+The codes, such as UNITS and REF, are our own. No real instrument has been tried, with either the
+stream or the upload.
+
 | Unit | Meaning | Name in UNITS |
 |-|-|-|
 | `.` | whatever UNITS last set | |
@@ -109,7 +112,8 @@ An outline is judged after all corrections, and without its void shots. A, B, A 
 A, B, C, A is `closed`.
 
 The upload has a line for each placed shot that isn't a repeat, with its east, north and height in
-millimetres. To settle a repeat, RENAME or VOID one of the two.
+millimetres. So the first corner keeps a repeated number. To settle a repeat, RENAME or VOID one of
+the two.
 
     110001+007 81..10+01020000 82..10+02000000 83..10+00049700
 
