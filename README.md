@@ -159,4 +159,5 @@ that wrap, start again, repeat and skip. Lines that begin with `*` and damaged l
 own, and another test cuts the power while the upload is saved. Arithmetic, indexes and the order of
 the lines are checked as the program runs.
 
-The whole stream is held in memory. A million shots take about 2 seconds and 0.6 GB.
+The whole stream is held in memory. A million shots take about 2 seconds and 0.6 GB, or nearly twice as
+long and 0.8 GB with a break at every message.

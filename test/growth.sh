@@ -1,5 +1,5 @@
 #!/bin/sh
-# A message mustn't take longer for the shots before it that it doesn't change. A run takes under a
+# A message mustn't take longer for the shots before it that it doesn't change. A run takes about a
 # second, and would take minutes if each message looked at every shot.
 set -eu
 
