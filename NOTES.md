@@ -14,6 +14,10 @@
    stream has none.
 9. A correction never changes a shot of another job.
 10. Every closed outline has at least three different point numbers, and all its corners are placed.
+    A shared corner counts as placed.
+11. A shared corner has exactly the coordinates that the upload gives for its number.
+12. Only a closed outline has an area, and its boundary never crosses or touches itself.
+13. A boundary's area is the same from any starting corner, in either direction, anywhere on the grid.
 
 ## Other rules
 - A word's own unit wins over UNITS. `units_line` is the UNITS in force, whether or not it was used.
@@ -32,13 +36,22 @@
   an end's message number, even in two jobs, or if its ends are reversed. If either end counts back
   into an earlier job, that's the reason given, whether or not it's a shot there. Where corrections
   overlap, the later holds.
+- In finding any correction's ends, a USE counts as a shot, so it can be one of the two in a row. A
+  FIXPOLE or a FIXREF can't end at a USE, even a void one.
 - A line that can't be read isn't counted, so a correction that depends on it may be refused too,
   until the line is mended.
 - A point number belongs to the corner that got it first, by a shot or by a RENAME, even while that
   corner is unplaced. Only a VOID or a RENAME of that corner passes the number on.
 - A BEGIN inside an outline leaves that outline open. A stray CLOSE or a plot name that's used again
   is a warning, and the two outlines stay apart.
+- A USE in an open outline isn't outside. One that's both unplaced and outside gets both warnings.
+- Check shots are left out of every boundary, even an open or incomplete one, and a USE can be one. An
+  unplaced corner has no distance from another, so it matches none, and is listed in `points`.
+- Two corners of a boundary with the same east and north make it touch itself, even if they come in a
+  row under different numbers.
+- Enclosing no area goes by the exact area, so a closed sliver's may be printed as 0.00.
 - Warnings come in line order, and a break's is first on its line. A refused stream lists only its
   refusals.
-- A stream with no shots is refused. So is an upload that would overwrite the table, or any
-  day's stream: a file with a readable line that has a word other than 11 and 81–83.
+- A stream with no shots is refused, even if it has a USE. So is an upload that would overwrite the
+  table, the register or any day's stream: a file with a readable line that has a word other than 11
+  and 81–83.
