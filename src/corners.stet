@@ -12,57 +12,101 @@ pub data Corner {
 // Something that the team should look at, though the output is still written.
 pub data Warning { line: Size, text: Text }
 
-spec fn is_named(shot: Shot, point: Str) -> Bool { not shot.is_void and shot.point.value == point }
-
-// Gives the first line on which each point number was given to a shot that still has it. That may
-// be the line of a RENAME, so renaming an old shot can't take a newer one's number away.
-fn first_uses(shots: [Shot]) -> Map<Text, Size> {
-  claim every shot in shots {
-    shot.is_void or (result.get(shot.point.value) is some(line) and line <= shot.point.line)
-  }
-
-  claim every point, line in result {
-    shots.any(shot => is_named(shot, point) and shot.point.line == line)
-  }
-
-  var lines = Map<Text, Size>()
-  for shot in shots {
-    if shot.is_void { continue }
-    edit first = lines.get_or_insert(shot.point.value, shot.point.line)
-    first = min(first, shot.point.line)
-  }
-
-  lines
+spec fn is_named(shot: Shot, point: Str) -> Bool {
+  not shot.is_void and shot.reading is not none and shot.point.value == point
 }
 
-fn earlier_use(shot: Shot, first_lines: Map<Text, Size>) -> Size? {
-  if shot.is_void { return none }
-  first = first_lines.get(shot.point.value) else panic("every number in use has a first use")
-  if first < shot.point.line { first } else { none }
+// Whether this shot has the number, and none got it earlier.
+spec fn holds(shot: Shot, point: Str, shots: [Shot]) -> Bool {
+  is_named(shot, point) and every other in shots {
+    not is_named(other, point) or shot.point.line <= other.point.line
+  }
+}
+
+// Gives the index of the shot that got each point number first, of those that still have it. It may
+// have got it by a RENAME, so renaming an old shot can't take a newer one's number away.
+fn find_holders(shots: [Shot]) -> Map<Text, Size> {
+  claim every point, at in result { at < shots.size and holds(shots[at], point, shots) }
+  claim every shot in shots {
+    not is_named(shot, shot.point.value) or result.has(shot.point.value)
+  }
+
+  var holders = Map<Text, Size>()
+  for at, shot in shots {
+    if shot.is_void or shot.is_use() { continue }
+    edit first = holders.get_or_insert(shot.point.value, at)
+    if shot.point.line < shots[first].point.line { first = at }
+  }
+
+  holders
+}
+
+fn shared_from(holder: Shot) -> Placement {
+  :placed(position) = placing.place(holder) else return :unplaced(:holder_place)
+  :shared(position, holder.point.line)
+}
+
+fn corner_for(shot: Shot, shots: [Shot], holders: Map<Text, Size>) -> Corner {
+  from shot
+
+  var corner = Corner { shot, placement: placing.place(shot), repeats_line: none }
+  if not shot.is_void and holders.get(shot.point.value) is some(at) {
+    holder = shots[at]
+    if shot.is_use() {
+      corner.placement = shared_from(holder)
+    } else if holder.point.line < shot.point.line {
+      corner.repeats_line = holder.point.line
+    }
+  }
+
+  corner
 }
 
 pub fn from_shots(shots: [Shot]) -> List<Corner> {
   // Every shot gets a corner of its own.
   claim result.size == shots.size
   claim every i, corner in result {
-    corner.shot == shots[i] and corner.placement == placing.place(shots[i])
+    corner.shot == shots[i]
+      and (corner.placement is :void) == shots[i].is_void
+      and if shots[i].reading is none {
+        corner.placement is not :placed(_)
+      } else {
+        corner.placement == placing.place(shots[i])
+      }
   }
 
   // It's marked as a repeat exactly when another had its number first.
   claim every i, shot in shots {
     (result[i].repeats_line is not none)
-      == (not shot.is_void
+      == (is_named(shot, shot.point.value)
         and shots.any(
           other => is_named(other, shot.point.value) and other.point.line < shot.point.line
         ))
   }
 
-  first_lines = first_uses(shots)
-  shots.map(shot => Corner {
-    shot,
-    placement: placing.place(shot),
-    repeats_line: earlier_use(shot, first_lines),
-  })
+  // A USE shares the corner that holds its number, and no other.
+  claim every corner in result {
+    if corner.placement is :shared(position, line) {
+      any holder in shots {
+        holds(holder, corner.shot.point.value, shots)
+          and holder.point.line == line
+          and placing.place(holder) == :placed(position)
+      }
+    }
+  }
+
+  // It's unplaced only if there's no such corner, or that one is unplaced.
+  claim every corner in result {
+    point = corner.shot.point.value
+    if corner.shot.reading is none and corner.placement is :unplaced(_) {
+      not shots.any(other => is_named(other, point)) or any holder in shots {
+        holds(holder, point, shots) and placing.place(holder) is :unplaced(_)
+      }
+    }
+  }
+
+  holders = find_holders(shots)
+  shots.map(shot => corner_for(shot, shots, holders))
 }
 
 pub fn Corner.warnings(self) -> List<Warning> {
@@ -84,7 +128,8 @@ pub fn Corner.warnings(self) -> List<Warning> {
 // Of any two corners that have one number, at least one is marked as a repeat, and so is warned of.
 pub proof fn no_repeat_is_silent(job: Survey, i: Size, j: Size) {
   require i < j < job.shots.size
-  require not job.shots[i].is_void and is_named(job.shots[j], job.shots[i].point.value)
+  require is_named(job.shots[i], job.shots[j].point.value)
+  require is_named(job.shots[j], job.shots[i].point.value)
 
   claim if from_shots(job.shots) returns found {
     found[i].repeats_line is not none or found[j].repeats_line is not none

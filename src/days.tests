@@ -84,23 +84,26 @@ pub type NearZero = Int where -2 <= it <= 3
 // What happens to the message numbers at a comment.
 pub type Jump = new_job | repeat_last | lose_one | near_the_end | to(NearZero)
 
-// In a generated step, a fix's ends pick from the shots before it. In a day, they're message
-// numbers.
+// In a generated step, a fix's ends pick from the shots and USEs before it. In a day, they're
+// message numbers.
 pub type Step =
   | units(Units)
   | move(Place)
   | orient(Direction)
   | pole(Length)
   | shoot(Sight)
+  | use(Name)
   | fix(Fix, first: Int, last: Int)
   | begin(Name)
   | close
   | comment(Jump?)
 
+pub fn Step.has_row(self) -> Bool { self is :shoot(_) | :use(_) }
+
 pub data Line { number: Int, step: Step }
 
 fn with_ends(fix: Fix, one: Int, other: Int, before: [Line]) -> Step {
-  shots = before.filter(line => line.step is :shoot(_))
+  shots = before.filter(line => line.step.has_row())
   if shots.is_empty() { return :fix(fix, 1, 1) }
 
   picks = [one, if fix is :rename(_) { one } else { other }].map(n => n.floor_mod(shots.size))
@@ -178,6 +181,7 @@ pub fn message(day: [Line], at: Int) -> Text {
         :void => "41{number}+VOID {ends}"
       }
     }
+    :use(name) => "41{number}+USE 11....+{name.spelling}"
     :begin(plot) => "41{number}+BEGIN 42....+{plot.spelling}"
     :close => "41{number}+CLOSE"
     :comment(_) => "# left out"

@@ -58,7 +58,7 @@ fn read_survey(input: [u8]) -> Survey {
   }
 
   if has_refusal { fail Refused.bad_messages }
-  if job.shots.is_empty() { fail Refused.no_shots }
+  if job.shots.all(shot => shot.is_use()) { fail Refused.no_shots }
   job
 }
 

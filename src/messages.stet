@@ -46,6 +46,7 @@ pub type Message =
   | reference(Reference)
   | pole(Length)
   | shot(point: Text, reading: Reading, pole: Length?)
+  | use(point: Text)
   | correction(Correction)
   | plot(PlotCode)
 
@@ -198,6 +199,10 @@ fn read_code(block: Block, in_force: Units?) -> Message {
       allow_only(block, [])
       :plot(:close)
     }
+    "USE" => {
+      allow_only(block, [point_word])
+      :use(read_name(block, point_word))
+    }
     "FIXPOLE" => {
       allow_only(block, span_words + [pole_word])
       read_correction(block, :pole(read_length(block, pole_word, in_force)))
@@ -252,6 +257,7 @@ spec fn has_values_of(message: Message, block: Block, in_force: Units?) -> Bool 
       and is_angle(block, 22, in_force, reading.zenith)
       and is_length(block, 31, in_force, reading.distance)
       and is_optional_length(block, 87, in_force, pole)
+    :use(point) => is_name(block, 11, point)
     :correction(correction) => block.integer(42) returns first
       and correction.first == first
       and if block.has(43) {

@@ -102,6 +102,7 @@ test "no name has a minus sign, whether it's a station's, a code's, a unit's or 
     ("410001+UNITS 42....+M 43....-GON", 43),
     ("410001+BEGIN 42....-12", 42),
     ("410002+RENAME 42....+00000001 11....-7", 11),
+    ("410002+USE 11....-7", 11),
   )
   expect message(line) fails MessageError.negative(index)
 }
@@ -118,6 +119,7 @@ const forms: List<Form> = [
   Form { line: shot, optional: [32, 33, 81, 82, 83, 87] },
   Form { line: "410009+BEGIN 42....+A" },
   Form { line: "410009+CLOSE" },
+  Form { line: "410009+USE 11....+7" },
   Form { line: "410009+FIXPOLE 42....+00000001 87....+00001000", optional: [43] },
   Form { line: "410009+FIXREF 42....+00000001 21....+00001000 44....+00002000", optional: [43] },
   Form {

@@ -36,7 +36,7 @@ fn named_shot(day: [Line], at: Int, number: Int) -> Int? {
     if day[i].step is :comment(_) { continue }
     left -= (later - day[i].number).floor_mod(10_000)
     later = day[i].number
-    if left == 0 and day[i].step is :shoot(_) { return i }
+    if left == 0 and day[i].step.has_row() { return i }
   }
 
   none
@@ -87,7 +87,7 @@ pub fn refusal(day: [Line], at: Int) -> Text? {
   for number in [first, last] {
     end = named_shot(day, at, number)
       else return "counting back from this message's number, {number} isn't a shot"
-    if day[..end].last_where(line => line.step is :shoot(_))?.number == number {
+    if day[..end].last_where(line => line.step.has_row())?.number == number {
       return "two shots in a row have the message number {number}"
     }
 
@@ -95,6 +95,11 @@ pub fn refusal(day: [Line], at: Int) -> Text? {
   }
 
   if ends[0] > ends[1] { return "the correction's first shot comes after its last" }
+  if fix is :pole(_) | :direction(_)
+      and ends.first_where(i => day[i].step is :use(_)) is some(end) {
+    return "message {day[end].number} is a USE, which has no pole height or direction"
+  }
+
   if fix is not :direction(_) { return none }
   if day[ends[0]..ends[1]].any(line => line.step is :move(_)) {
     return "one direction can't cover shots from before and after a move"
@@ -108,6 +113,7 @@ pub fn refusal(day: [Line], at: Int) -> Text? {
 fn fixes_of(day: [Line], at: Int) -> List<(Int, Fix)> {
   indexes(day).filter_map(i => {
     :fix(fix, first, last) = day[i].step else return none
+    if day[at].step is :use(_) and fix is :pole(_) | :direction(_) { return none }
     if (try named_shot(day, i, first)) <= at <= (try named_shot(day, i, last)) {
       (i, fix)
     } else {
@@ -117,7 +123,7 @@ fn fixes_of(day: [Line], at: Int) -> List<(Int, Fix)> {
 }
 
 // Where a shot's settings come from.
-data Sources { units: Int?, move: Int?, direction: Int?, pole: Int? }
+data Sources { units: Int? = none, move: Int? = none, direction: Int? = none, pole: Int? = none }
 
 fn sources_of(day: [Line], at: Int, fixes: [(Int, Fix)]) -> Sources {
   move = last_move(day, at)
@@ -176,6 +182,7 @@ data Row {
   at: Int,
   point: Name,
   named_at: Int,
+  is_use: Bool,
   is_void: Bool,
   lack: Text? = none,
   millimetres: List<Int> = [],
@@ -184,14 +191,20 @@ data Row {
 }
 
 fn row_of(day: [Line], at: Int) -> Row? {
-  :shoot(sight) = day[at].step else return none
+  (point, is_use) = match day[at].step {
+    :shoot(sight) => (sight.name, false)
+    :use(name) => (name, true)
+    else => return none
+  }
+
   fixes = fixes_of(day, at)
   var row = Row {
     at,
-    point: sight.name,
+    point,
     named_at: at,
+    is_use,
     is_void: fixes.any(((_, fix)) => fix is :void),
-    sources: sources_of(day, at, fixes),
+    sources: if is_use { Sources {} } else { sources_of(day, at, fixes) },
     fixed_at: fixes.map(((i, _)) => i),
   }
 
@@ -203,6 +216,7 @@ fn row_of(day: [Line], at: Int) -> Row? {
   }
 
   if row.is_void { return row }
+  :shoot(sight) = day[at].step else return row
   move_at = row.sources.move else return Row { ..row, lack: "no station came before it" }
   direction_at = row.sources.direction
     else return Row { ..row, lack: "no reference direction was recorded at its station" }
@@ -210,10 +224,27 @@ fn row_of(day: [Line], at: Int) -> Row? {
   Row { ..row, millimetres: coordinates(day, at, move_at, direction_at, row.sources.pole) }
 }
 
+fn Row.rivals(self, rows: [Row]) -> List<Row> {
+  rows.filter(other => other.point == @point and not other.is_void and not other.is_use)
+}
+
+fn Row.after_sharing(self, rows: [Row]) -> Row {
+  if @is_void or not @is_use { return self }
+  rivals = @rivals(rows)
+  holder = rivals.min_by(other => other.named_at)
+    else return Row { ..self, lack: "no corner has that number" }
+  if holder.lack is none { return Row { ..self, millimetres: holder.millimetres } }
+  Row { ..self, lack: "the corner that has that number is unplaced" }
+}
+
 fn Row.repeats(self, rows: [Row]) -> Int? {
-  if @is_void { return none }
-  rivals = rows.filter(other => other.point == @point and not other.is_void)
-  rivals.map(other => other.named_at).filter(at => at < @named_at).min()
+  if @is_void or (@is_use and @lack is not none) { return none }
+  @rivals(rows).map(other => other.named_at).filter(at => @is_use or at < @named_at).min()
+}
+
+fn Row.status(self) -> Text {
+  if @is_void { return "void" }
+  if @lack is not none { "unplaced" } else if @is_use { "shared" } else { "placed" }
 }
 
 fn is_plot_code(step: Step) -> Bool { step is :begin(_) | :close }
@@ -249,7 +280,7 @@ fn Row.csv(self, day: [Line], rows: [Row]) -> Text {
     cells.push(@millimetres.get(i).map(count => (F64(count) / 1000.0).to_fixed(3)) else "")
   }
 
-  cells.push(if @is_void { "void" } else if @lack is none { "placed" } else { "unplaced" })
+  cells.push(@status())
   cells.push(@plot_cells(day, rows) else ",,")
   lines: List<Int?> = [
     @repeats(rows),
@@ -277,7 +308,7 @@ fn warnings(day: [Line], rows: [Row], at: Int) -> List<Text> {
   if rows.first_where(row => row.at == at) is some(row) {
     point = row.point.spelling
     if row.lack is some(lack) { texts.push("point {point} is unplaced: {lack}") }
-    if row.repeats(rows) is some(first) {
+    if not row.is_use and row.repeats(rows) is some(first) {
       texts.push("point {point} repeats the number from line {first + 1}, which keeps it")
     }
   }
@@ -301,7 +332,8 @@ fn warnings(day: [Line], rows: [Row], at: Int) -> List<Text> {
 
 fn upload(rows: [Row]) -> Text {
   var text = ""
-  for at, wanted in rows.filter(r => not r.millimetres.is_empty() and r.repeats(rows) is none) {
+  shots = rows.filter(row => not row.is_use)
+  for at, wanted in shots.filter(r => not r.millimetres.is_empty() and r.repeats(rows) is none) {
     text.add("11{(at + 1).zero_pad(4)}+{wanted.point.spelling}")
     for i, count in wanted.millimetres {
       text.add(" {81 + i}..10{if count < 0 { "-" } else { "+" }}{count.abs().zero_pad(8)}")
@@ -316,8 +348,10 @@ fn upload(rows: [Row]) -> Text {
 // `rows` is the table without its header.
 pub data Output { rows: Text, warnings: Text, upload: Text }
 
-pub fn output(day: [Line]) -> Output {
-  rows = indexes(day).filter_map(at => row_of(day, at))
+pub fn output(day: [Line]) -> Output? {
+  if not day.any(line => line.step is :shoot(_)) { return none }
+  unshared = indexes(day).filter_map(at => row_of(day, at))
+  rows = unshared.map(row => row.after_sharing(unshared))
   Output {
     rows: rows.map(row => row.csv(day, rows)).join(""),
     warnings: indexes(day).flat_map(at => warnings(day, rows, at)).join(""),

@@ -31,7 +31,7 @@ spec fn are_three_corners(a: Corner, b: Corner, c: Corner) -> Bool {
 spec fn gives_shape(found: [Corner], start: Int, end: Int) -> Bool {
   0 <= start
     and end <= found.size
-    and every at in start..end { found[at].placement is :placed(_) | :void }
+    and every at in start..end { found[at].placement is :placed(_) | :shared(_, _) | :void }
     and any a in start..end {
       any b in start..end {
         any c in start..end { are_three_corners(found[a], found[b], found[c]) }

@@ -14,12 +14,18 @@ pub table Lack | message: Str {
   station      | "no station came before it"
   reference    | "no reference direction was recorded at its station"
   distance     | "its distance wasn't measured"
+  holder       | "no corner has that number"
+  holder_place | "the corner that has that number is unplaced"
 }
 
-pub type Placement = placed(Position) | unplaced(Lack) | void
+pub type Placement =
+  | placed(Position)
+  | shared(Position, line: Size)  // from the corner that got the number on that line
+  | unplaced(Lack)
+  | void
 
 pub fn Placement.position(self) -> Position? {
-  if self is :placed(position) { position } else { none }
+  if self is :placed(position) | :shared(position, _) { position } else { none }
 }
 
 fn bearing_to(target: Target, station: Station) -> F64 {
@@ -39,13 +45,16 @@ fn ground_height(station: Station, pole: Length?, rise: F64) -> Coordinate? {
   coordinate((try station.height) + (try station.instrument_height) - (try pole), rise)
 }
 
+// By itself a USE is unplaced, since it takes another shot to place it.
 pub fn place(shot: Shot) -> Placement {
   claim (result is :placed(_))
     == (shot.settings.station is not none
       and shot.settings.reference is not none
-      and shot.reading.distance != 0
+      and shot.reading is some(measured)
+      and measured.distance != 0
       and not shot.is_void)
   claim (result is :void) == shot.is_void
+  claim result is not :shared(_, _)
 
   // A height that wasn't given is never taken for zero.
   claim if result is :placed(position) {
@@ -56,9 +65,9 @@ pub fn place(shot: Shot) -> Placement {
   }
 
   if shot.is_void { return :void }
+  reading = shot.reading else return :unplaced(:holder)
   station = shot.settings.station?.value else return :unplaced(:station)
   reference = shot.settings.reference?.value else return :unplaced(:reference)
-  reading = shot.reading
   if reading.distance == 0 { return :unplaced(:distance) }
 
   bearing =

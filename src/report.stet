@@ -24,9 +24,10 @@ type Column =
   | message
 
 table status(placement: Placement) -> Str {
-  :placed(_)   => "placed"
-  :unplaced(_) => "unplaced"
-  :void        => "void"
+  :placed(_)    => "placed"
+  :shared(_, _) => "shared"
+  :unplaced(_)  => "unplaced"
+  :void         => "void"
 }
 
 fn or_blank<T: Shown>(value: T?) -> Text {
@@ -45,8 +46,10 @@ fn cell(corner: Corner, member: Member?, column: Column) -> Text {
     :plot => member?.plot else ""
     :corner => or_blank(member?.ordinal)
     :outline => member?.state.name else ""
+    :repeats_line if corner.placement is :shared(_, line) => "{line}"
     :repeats_line => or_blank(corner.repeats_line)
     :line => "{shot.source.line}"
+    :units_line | :station_line | :reference_line | :pole_line if shot.is_use() => ""
     :units_line => or_blank(shot.settings.units?.line)
     :station_line => or_blank(shot.settings.station?.line)
     :reference_line => or_blank(shot.settings.reference?.line)

@@ -18,6 +18,7 @@ pub fn station(east: Int, north: Int) -> Text {
 pub fn reference(bearing: Int) -> Text { "41NNNN+REF {gon(21, 0)} {gon(44, bearing)}" }
 pub fn pole(height: Int) -> Text { "41NNNN+POLE {metres(87, height)}" }
 pub fn begin(plot: Str) -> Text { "41NNNN+BEGIN 42....+{plot}" }
+pub fn use(point: Str) -> Text { "41NNNN+USE 11....+{point}" }
 pub fn close() -> Text { "41NNNN+CLOSE" }
 
 pub fn shot(point: Str, circle: Int = 0, distance: Int = 10, zenith: Int = 100) -> Text {

@@ -51,14 +51,18 @@ fn Serial.back_to(self, number: MessageNumber) -> Serial {
 
 pub data Source { line: Size, serial: Serial, text: Text }
 
+// A USE is kept as a shot with no reading, since outlines and corrections count it among the shots.
+// Its settings only say where in the stream it came.
 pub data Shot {
   source: Source,
   point: Sourced<Text>,
-  reading: Reading,
+  reading: Reading?,
   settings: Settings,
   is_void: Bool = false,
   correction_lines: List<Size> = [],
 }
+
+pub fn Shot.is_use(self) -> Bool { @reading is none }
 
 pub data PlotMarker { code: PlotCode, line: Size, shots_before: Size }
 
@@ -111,6 +115,7 @@ pub type Refusal =
   | no_such_shot(MessageNumber)
   | sent_twice(MessageNumber)
   | backwards
+  | ends_at_use(MessageNumber)
   | spans_a_move
 
 pub Refusal is Shown {
@@ -123,6 +128,7 @@ pub Refusal is Shown {
       :no_such_shot(number) => "counting back from this message's number, {number} isn't a shot"
       :sent_twice(number) => "two shots in a row have the message number {number}"
       :backwards => "the correction's first shot comes after its last"
+      :ends_at_use(number) => "message {number} is a USE, which has no pole height or direction"
       :spans_a_move => "one direction can't cover shots from before and after a move"
     }
   }
@@ -196,7 +202,7 @@ spec fn Survey.is_new(self, source: Source) -> Bool {
     and every shot in @shots { shot.point.line < source.line }
 }
 
-fn Survey.record(edit self, source: Source, point: Str, reading: Reading) {
+fn Survey.record(edit self, source: Source, point: Str, reading: Reading?) {
   proved require @is_new(source)
 
   // A shot takes the settings in force, and replaces no other, whatever its number.
@@ -264,8 +270,13 @@ spec fn is_named(shot: Shot, source: Source, number: Int) -> Bool {
   is_in_job_of(shot, source) and age(shot, source) == named_age(number, source)
 }
 
+spec fn can_take(shot: Shot, change: Change) -> Bool {
+  shot.reading is not none or change is :void | :rename(_)
+}
+
 spec fn is_covered(shot: Shot, source: Source, correction: Correction) -> Bool {
   is_in_job_of(shot, source)
+    and can_take(shot, correction.change)
     and named_age(correction.last, source)
       <= age(shot, source)
       <= named_age(correction.first, source)
@@ -313,9 +324,15 @@ spec fn is_sound(shots: [Shot], source: Source, correction: Correction) -> Bool 
     any i in 0..j + 1 {
       is_end(shots, i, source, correction.first)
         and is_end(shots, j, source, correction.last)
+        and can_take(shots[i], correction.change)
+        and can_take(shots[j], correction.change)
         and suits(correction.change, shots[i].settings, shots[j].settings)
     }
   }
+}
+
+fn passes_over(change: Change, shot: Shot) -> Bool {
+  shot.is_use() and change is :pole(_) | :reference(_)
 }
 
 fn Shot.correct(edit self, line: Size, change: Change) {
@@ -384,13 +401,18 @@ fn Survey.correct(edit self, source: Source, correction: Correction) {
   first = find_shot(@shots, from)
   last = find_shot(@shots, to)
   if first > last { fail Refusal.backwards }
+  if passes_over(correction.change, @shots[first]) { fail Refusal.ends_at_use(correction.first) }
+  if passes_over(correction.change, @shots[last]) { fail Refusal.ends_at_use(correction.last) }
   if correction.change is :reference(reference) {
     settings = @shots[first].settings
     if settings.setup() != @shots[last].settings.setup() { fail Refusal.spans_a_move }
     check_reference(reference, settings.station?.value)
   }
 
-  for i in first..last + 1 { @shots[i].correct(source.line, correction.change) }
+  for i in first..last + 1 {
+    if passes_over(correction.change, @shots[i]) { continue }
+    @shots[i].correct(source.line, correction.change)
+  }
 }
 
 // A message replaces the setting that it gives. The others stay, but a move ends the direction.
@@ -400,7 +422,7 @@ spec fn settings_after(before: Settings, line: Size, message: Message) -> Settin
     :station(value) => Settings { ..before, station: Sourced { value, line }, reference: none }
     :reference(value) => Settings { ..before, reference: Sourced { value, line } }
     :pole(value) | :shot(_, _, some(value)) => Settings { ..before, pole: Sourced { value, line } }
-    :shot(_, _, none) | :correction(_) | :plot(_) => before
+    :shot(_, _, none) | :use(_) | :correction(_) | :plot(_) => before
   }
 }
 
@@ -421,6 +443,9 @@ spec fn is_applied(before: Survey, after: Survey, source: Source, message: Messa
     :shot(value, reading, _) => after.shots
       == before.shots
         + [Shot { source, point: Sourced { value, line: source.line }, reading, settings }]
+    :use(value) => after.shots
+      == before.shots
+        + [Shot { source, point: Sourced { value, line: source.line }, reading: none, settings }]
     :reference(_) => after.shots.size == before.shots.size and every i, shot in before.shots {
       if is_waiting(shot, settings) {
         after.shots[i]
@@ -491,6 +516,7 @@ fn Survey.apply(edit self, source: Source, message: Message) {
     :pole(value) => @settings.pole = Sourced { value, line }
     :plot(code) => @plot_markers.push(PlotMarker { code, line, shots_before: @shots.size })
     :correction(correction) => @correct(source, correction)
+    :use(point) => @record(source, point, none)
     :shot(point, reading, pole) => {
       if pole is some(value) { @settings.pole = Sourced { value, line } }
       @record(source, point, reading)

@@ -1,5 +1,7 @@
 import ./days { LengthUnit }
-import ./streams { correction, gon, metres, numbered, pole, reference, shot, station, surveyed }
+import ./streams {
+  correction, gon, metres, numbered, pole, reference, shot, station, surveyed, use,
+}
 
 // Gives 0 for a shot that has none.
 fn Survey.reference_lines(self) -> List<Int> { @shots.map(s => s.settings.reference?.line else 0) }
@@ -25,7 +27,7 @@ test "a change of units doesn't rescale what was already set" {
     "11NNNN+1 21....+00000000 22....+09000000 31....+00100000",
   ])
   expect job.shots[0].settings.pole?.value == 2
-  expect job.shots[0].reading.distance == 30.48
+  expect job.shots[0].reading?.distance == 30.48
 }
 
 test "a shot names the latest UNITS, even one that changes nothing" {
@@ -260,4 +262,20 @@ test "a correction of any kind reaches past a drop only if that's from 9999" (
   } else {
     expect surveyed(day) fails Refusal.in_earlier_job(target)
   }
+}
+
+test "FIXPOLE and FIXREF pass over a USE, and can't end at one" {
+  (code, rest) = each(("FIXPOLE", metres(87, 1)), ("FIXREF", "{gon(21, 0)} {gon(44, 100)}"))
+  before: List<Text> = [station(0, 0), shot("A"), use("A"), shot("B")]
+  job = surveyed(before + [correction(code, 2, 4, rest)])
+  expect job.shots.map(s => s.correction_lines.size) == [1, 0, 1]
+  expect job.shots[1] == surveyed(before).shots[1]
+
+  (first, last) = each((2, 3), (3, 3), (3, 4))
+  expect surveyed(before + [correction(code, first, last, rest)]) fails Refusal.ends_at_use(3)
+}
+
+test "a correction can't choose between a USE and a shot with one message number" {
+  (one, other) = each((use("A"), shot("B")), (shot("B"), use("A")), (use("A"), use("A")))
+  expect surveyed([one, numbered(1, other), correction("VOID", 1)]) fails Refusal.sent_twice(1)
 }

@@ -21,7 +21,8 @@ pub fn stakes(found: [Corner]) -> List<Stake> {
 
   found.filter_map(corner => {
     if corner.repeats_line is not none { return none }
-    Stake { point: corner.shot.point.value, position: try corner.placement.position() }
+    :placed(position) = corner.placement else return none
+    Stake { point: corner.shot.point.value, position }
   })
 }
 
@@ -35,8 +36,8 @@ spec fn has_one_holder_each(found: [Corner]) -> Bool {
   every j in 0..found.size {
     every i in 0..j {
       found[i].shot.point.value != found[j].shot.point.value
-        or found[i].placement is :void
-        or found[j].placement is :void
+        or found[i].placement is not :placed(_)
+        or found[j].placement is not :placed(_)
         or found[i].repeats_line is not none
         or found[j].repeats_line is not none
     }
@@ -62,10 +63,23 @@ pub proof fn no_corner_is_replaced(shots: [Shot]) {
         and placing.place(shot) == :placed(stake.position)
         and shots.all(
           other => other.is_void
+            or other.reading is none
             or other.point.value != stake.point
             or shot.point.line <= other.point.line
         )
     )
+  }
+}
+
+// A shared corner's number is uploaded, with the very same position. By the claim above that none
+// is uploaded twice, it has no other there.
+pub proof fn shared_corners_match_the_upload(shots: [Shot]) {
+  claim if corners.from_shots(shots) returns found and stakes(found) returns uploaded {
+    every corner in found {
+      if corner.placement is :shared(position, _) {
+        uploaded.any(stake => stake.point == corner.shot.point.value and stake.position == position)
+      }
+    }
   }
 }
 
