@@ -603,6 +603,45 @@ test "a stream with a USE still needs a shot" with scenarios {
   })
 }
 
+test "a USE is warned of if it's unplaced, or outside any outline" with scenarios {
+  input = """
+    410001+UNITS 42....+M 43....+GON
+    110002+S1 84....+01000000 85....+02000000
+    410003+REF 21....+00000000 44....+00000000
+    110004+7 21....+00000000 22....+10000000 31....+00010000
+    110005+8 21....+10000000 22....+10000000 31....+00000000
+    110006+8 21....+10000000 22....+10000000 31....+00020000
+    410007+BEGIN 42....+P
+    410008+USE 11....+7
+    410009+USE 11....+07
+    410010+USE 11....+8
+    410011+CLOSE
+    410012+USE 11....+7
+
+    """
+  with_tool(() => {
+    run = run_command("-", input: input)
+    expect rows_without_messages(run) == [
+      "7,1000.000,2010.000,,placed,,,,,4,1,2,3,,",
+      "8,,,,unplaced,,,,,5,1,2,3,,",
+      "8,1020.000,2000.000,,placed,,,,5,6,1,2,3,,",
+      "7,1000.000,2010.000,,shared,P,1,incomplete,4,8,,,,,",
+      "07,,,,unplaced,P,2,incomplete,,9,,,,,",
+      "8,,,,unplaced,P,3,incomplete,,10,,,,,",
+      "7,1000.000,2010.000,,shared,,,,4,12,,,,,",
+    ]
+    expect run.stderr.lines() == [
+      "line 5: point 8 is unplaced: its distance wasn't measured",
+      "line 6: point 8 repeats the number from line 5, which keeps it",
+      "line 7: plot P has an unplaced corner",
+      "line 9: point 07 is unplaced: no corner has that number",
+      "line 10: point 8 is unplaced: the corner that has that number is unplaced",
+      "line 12: point 7 is used outside any outline",
+    ]
+    expect run.exit_code == 1
+  })
+}
+
 // Puts # before each line that's refused, and runs the command again.
 fn check_against_model(take day: List<Line>) {
   loop {

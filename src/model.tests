@@ -308,6 +308,10 @@ fn warnings(day: [Line], rows: [Row], at: Int) -> List<Text> {
   if rows.first_where(row => row.at == at) is some(row) {
     point = row.point.spelling
     if row.lack is some(lack) { texts.push("point {point} is unplaced: {lack}") }
+    if row.is_use and not row.is_void and row.plot_cells(day, rows) is none {
+      texts.push("point {point} is used outside any outline")
+    }
+
     if not row.is_use and row.repeats(rows) is some(first) {
       texts.push("point {point} repeats the number from line {first + 1}, which keeps it")
     }

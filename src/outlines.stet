@@ -152,5 +152,13 @@ pub fn follow(markers: [PlotMarker], found: [Corner]) -> Outlines {
   }
 
   if current is some(begun) { outlines.add(found, begun, found.size, is_closed: false) }
+
+  for at, corner in found {
+    shot = corner.shot
+    if shot.is_use() and not shot.is_void and outlines.members[at] is none {
+      outlines.warn(shot.source.line, "point {shot.point.value} is used outside any outline")
+    }
+  }
+
   outlines
 }
