@@ -1,0 +1,76 @@
+// Exact geometry on the grid. A ring is a list of points, in which the last is joined to the first.
+
+// A station and a shot's distance are each within a million kilometres of 0, so this has room to
+// spare. The product of two differences needs an i128.
+pub type Millimetres = Int where -4_000_000_000_000 <= it <= 4_000_000_000_000
+
+pub data Point { east: Millimetres, north: Millimetres }
+
+data Side { start: Point, end: Point }
+
+fn next(ring: [Point], at: Size) -> Size {
+  if at + 1 == ring.size { 0 } else { at + 1 }
+}
+
+fn side_from(ring: [Point], at: Size) -> Side {
+  Side { start: ring[at], end: ring[next(ring, at)] }
+}
+
+fn Side.west(self) -> Int { min(@start.east, @end.east) }
+fn Side.east(self) -> Int { max(@start.east, @end.east) }
+fn Side.south(self) -> Int { min(@start.north, @end.north) }
+fn Side.north(self) -> Int { max(@start.north, @end.north) }
+
+// Positive if the point is to the left of the side's line, and 0 if it's on it.
+fn Side.turn_to(self, point: Point) -> i128 {
+  i128(@end.east - @start.east) * i128(point.north - @start.north)
+    - i128(@end.north - @start.north) * i128(point.east - @start.east)
+}
+
+fn Side.misses_line_of(self, other: Side) -> Bool {
+  (first, last) = (other.turn_to(@start), other.turn_to(@end))
+  (first > 0 and last > 0) or (first < 0 and last < 0)
+}
+
+fn Side.meets(self, other: Side) -> Bool {
+  @south() <= other.north()
+    and other.south() <= @north()
+    and @west() <= other.east()
+    and other.west() <= @east()
+    and not other.misses_line_of(self)
+    and not @misses_line_of(other)
+}
+
+// Whether going on from the side's end to this point turns right back, or either step has no
+// length.
+fn Side.doubles_back(self, point: Point) -> Bool {
+  onward = i128(@end.east - @start.east) * i128(point.east - @end.east)
+    + i128(@end.north - @start.north) * i128(point.north - @end.north)
+  @turn_to(point) == 0 and onward <= 0
+}
+
+// Whether the ring's sides share no point but the corner where one follows another. Such a ring
+// always encloses an area.
+pub fn is_simple(ring: [Point]) -> Bool {
+  if ring.size < 3 { return false }
+
+  sides = List.filled_by(ring.size, at => side_from(ring, at))
+  for at, side in sides {
+    if side.doubles_back(sides[next(ring, at)].end) { return false }
+  }
+
+  // Going from west to east, a side need only be compared with those that begin before it ends.
+  var order = List.filled_by(ring.size, at => at)
+  order.sort_by_int(at => sides[at].west())
+  for rank, one in order {
+    side = sides[one]
+    for later in rank + 1..order.size {
+      other = order[later]
+      if sides[other].west() > side.east() { break }
+      if other == next(ring, one) or one == next(ring, other) { continue }
+      if side.meets(sides[other]) { return false }
+    }
+  }
+
+  true
+}
