@@ -1,5 +1,6 @@
+import random
 import server/scenarios { CommandResult, check_all_or_nothing, read_file, run_command, write_file }
-import ./days { Angle, Direction, Length, Line, NearZero, Place, Sight, Step, Units }
+import ./days { Angle, Direction, Length, Line, Name, NearZero, Place, Sight, Step, Units }
 import ./model
 import ./streams {
   begin, close, correction, metres, numbered, pole, reference, shot, station, stream, use,
@@ -166,8 +167,8 @@ test "the table shows each corner's plot, and warnings come in the stream's orde
       reference(0),
       begin("012/3"),
       shot("1"),
-      shot("2"),
-      shot("3"),
+      shot("2", 100),
+      shot("3", 200),
       close(),
       begin("13"),
       shot("4", distance: 0),
@@ -440,8 +441,8 @@ test "a step from 9999 to 3 is a break in the same job" with scenarios {
 }
 
 test "settings, waiting shots, an open outline and point numbers outlast a job" with scenarios {
-  yesterday: List<Text> = [station(0, 0), pole(2), begin("P"), shot("A"), shot("B")]
-  today: List<Text> = [reference(0), shot("C"), shot("A"), close()]
+  yesterday: List<Text> = [station(0, 0), pole(2), begin("P"), shot("A"), shot("B", 100)]
+  today: List<Text> = [reference(0), shot("C", 200), shot("A"), close()]
   with_tool(() => {
     run = run_command("-", input: stream(yesterday) + stream(today))
     expect streams.columns(run.stdout, "station_line pole_line reference_line outline")
@@ -716,4 +717,35 @@ test "a day whose numbers keep breaking agrees with the model" (
 
   day = days.from_steps(steps).filter(line => line.step is not :comment(_))
   with_tool(() => check_against_model(day))
+}
+
+// There are eight stones round the station. The distances come in steps of 62 mm, so that a repeat
+// may be a check shot or not.
+fn shot_of(stone: Int, edit rng: random.Rng) -> Step {
+  :shoot(Sight {
+    name: Name.all[stone % 4],
+    circle: Angle { size: stone * 50 },
+    zenith: Angle { size: 100 },
+    distance: Length { size: 300 + rng.below(4) * 5, unit: :metre_5 },
+    pole: none,
+  })
+}
+
+// The days above seldom close a plot.
+test "a village of plots agrees with the model" (seed: u64, between: [Step?; 5]) with scenarios {
+  var rng = random.new(seed), steps = setting_up()
+  for at, afterwards in between {
+    steps.push(:begin(Name.all[at % 4]))
+    for _ in 0..3 + rng.below(4) {
+      stone = rng.below(8)
+      steps.push(
+        if rng.below(3) == 0 { :use(Name.all[stone % 4]) } else { shot_of(stone, edit rng) }
+      )
+    }
+
+    steps.push(:close)
+    if afterwards is some(step) { steps.push(step) }
+  }
+
+  with_tool(() => check_against_model(days.from_steps(steps)))
 }

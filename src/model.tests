@@ -3,6 +3,7 @@
 
 import math { pi }
 import ./days { Direction, Fix, Length, Line, Name, Step, units_at }
+import ./shapes { Spot }
 
 fn indexes(day: [Line]) -> List<Int> { List.filled_by(day.size, at => at) }
 
@@ -249,6 +250,25 @@ fn Row.status(self) -> Text {
 
 fn is_plot_code(step: Step) -> Bool { step is :begin(_) | :close }
 
+fn Row.spot(self) -> Spot { (@millimetres[0], @millimetres[1]) }
+
+fn Row.matches(self, other: Row) -> Bool {
+  @point == other.point
+    and @lack is none
+    and other.lack is none
+    and shapes.distance(@spot(), other.spot()) <= 100.0
+}
+
+fn boundary_of(take rows: List<Row>) -> List<Row> {
+  var at = 1
+  while at < rows.size {
+    if rows[at].matches(rows[at - 1]) { rows.remove(at) } else { at += 1 }
+  }
+
+  if rows.size >= 2 and rows[0].matches(rows[rows.size - 1]) { rows.truncate(rows.size - 1) }
+  rows
+}
+
 data Outline { plot: Name, corners: List<Int>, state: Text = "closed", problem: Text? = none }
 
 fn outline_from(day: [Line], rows: [Row], at: Int) -> Outline? {
@@ -262,6 +282,8 @@ fn outline_from(day: [Line], rows: [Row], at: Int) -> Outline? {
     Outline { ..whole, state: "incomplete", problem: "has fewer than 3 corners" }
   } else if corners.any(row => row.millimetres.is_empty()) {
     Outline { ..whole, state: "incomplete", problem: "has an unplaced corner" }
+  } else if shapes.is_crossed(boundary_of(corners).map(row => row.spot())) {
+    Outline { ..whole, state: "crossed", problem: "crosses or touches itself" }
   } else {
     whole
   }

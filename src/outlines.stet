@@ -1,10 +1,13 @@
 // Groups the corners into plots, by the BEGIN and CLOSE codes around them.
 
+import ./boundaries
 import ./corners { Corner, Warning }
+import ./polygons
 import ./survey { PlotMarker }
 
-// An incomplete outline was closed, but its corners don't give the plot's shape.
-pub type State = closed | incomplete | open
+// An incomplete outline was closed, but its corners don't give the plot's shape. Nor do those of a
+// crossed one, whose boundary crosses or touches itself.
+pub type State = closed | crossed | incomplete | open
 
 // A corner's place in an outline. Corners are counted from 1.
 pub data Member { plot: Text, ordinal: Int, state: State }
@@ -106,6 +109,7 @@ fn Outlines.add(edit self, found: [Corner], begun: Beginning, end: Size, is_clos
     if found[at].placement is not :void { indexes.push(at) }
   }
 
+  boundary = boundaries.without_check_shots(found, indexes)
   var state = State.incomplete
   if not is_closed {
     state = :open
@@ -114,6 +118,9 @@ fn Outlines.add(edit self, found: [Corner], begun: Beginning, end: Size, is_clos
     @warn(begun.line, "plot {begun.plot} has fewer than {fewest_corners} corners")
   } else if indexes.any(at => found[at].placement is :unplaced(_)) {
     @warn(begun.line, "plot {begun.plot} has an unplaced corner")
+  } else if not polygons.is_simple(boundaries.ring(found, boundary)) {
+    state = :crossed
+    @warn(begun.line, "plot {begun.plot} crosses or touches itself")
   } else {
     state = :closed
   }

@@ -15,7 +15,7 @@ test "the shots between the codes are a plot's corners, even across a move" {
     shot("1"),
     begin("A"),
     shot("2"),
-    shot("3"),
+    shot("3", 100),
     station(9, 9),
     shot("4"),
     close(),
@@ -49,7 +49,7 @@ test "a stray CLOSE, an empty plot and a repeated name are reported" {
 test "four shots close a plot just when A, B and C are all left after a correction" {
   var points = List.filled_by(4, _ => Text(each("A", "B", "C")))
   var messages: List<Text> = [begin("P")]
-  messages += points.map(point => shot(point)) + [close()]
+  messages += List.filled_by(4, i => shot(points[i], i * 100)) + [close()]
   at = each(0..4)
   match each("VOID", "RENAME", "neither") {
     "VOID" => {
@@ -70,4 +70,20 @@ test "four shots close a plot just when A, B and C are all left after a correcti
     expect members.count("incomplete") == points.size
     expect warnings == "3: plot P has fewer than 3 corners"
   }
+}
+
+test "three numbers at one spot enclose no area" {
+  expect followed([begin("A"), shot("1"), shot("2"), shot("3"), close()])
+    == ("A1 crossed, A2 crossed, A3 crossed", "3: plot A crosses or touches itself")
+}
+
+test "a check shot keeps its place, and doesn't make the outline touch itself" {
+  expect followed([begin("A"), shot("1"), shot("2", 100), shot("3", 200), shot("1"), close()])
+    == ("A1 closed, A2 closed, A3 closed, A4 closed", "")
+}
+
+test "striking out a corner can uncross an outline" {
+  bow: List<Text> = [begin("A"), shot("1"), shot("2", 200), shot("3", 100), shot("4", 300), close()]
+  expect followed(bow).1 == "3: plot A crosses or touches itself"
+  expect followed(bow + [correction("VOID", 7)]) == ("A1 closed, A2 closed, A3 closed, -", "")
 }

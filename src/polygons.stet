@@ -6,6 +6,11 @@ pub type Millimetres = Int where -4_000_000_000_000 <= it <= 4_000_000_000_000
 
 pub data Point { east: Millimetres, north: Millimetres }
 
+pub fn squared_distance(one: Point, other: Point) -> i128 {
+  (east, north) = (i128(other.east - one.east), i128(other.north - one.north))
+  east * east + north * north
+}
+
 data Side { start: Point, end: Point }
 
 fn next(ring: [Point], at: Size) -> Size {

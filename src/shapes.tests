@@ -7,6 +7,8 @@ fn way(start: Spot, end: Spot) -> Spot { (end.0 - start.0, end.1 - start.1) }
 fn cross(a: Spot, b: Spot) -> Int { a.0 * b.1 - a.1 * b.0 }
 fn dot(a: Spot, b: Spot) -> Int { a.0 * b.0 + a.1 * b.1 }
 
+pub fn distance(a: Spot, b: Spot) -> F64 { F64(dot(way(a, b), way(a, b))).sqrt() }
+
 fn sides(spots: [Spot]) -> List<(Spot, Spot)> {
   List.filled_by(spots.size, at => (spots[at], spots[(at + 1) % spots.size]))
 }
