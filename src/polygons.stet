@@ -79,3 +79,33 @@ pub fn is_simple(ring: [Point]) -> Bool {
 
   true
 }
+
+// To the nearest millimetre. No square root of a whole number lies halfway.
+fn Side.length(self) -> i128 {
+  square = squared_distance(@start, @end)
+
+  // A float can land on the wrong side of a half, so it's only a first guess.
+  var length = i128(F64(square).sqrt().to_int() else panic("a side fits on the grid"))
+  while length > 0 and length * (length - 1) >= square { length -= 1 }
+  while length * (length + 1) < square { length += 1 }
+  length
+}
+
+// In millimetres, from the first point on.
+pub fn side_lengths(ring: [Point]) -> List<i128> {
+  List.filled_by(ring.size, at => side_from(ring, at).length())
+}
+
+const square_millimetres_per_hundredth = 10_000
+
+// In hundredths of a square metre.
+pub fn area(ring: [Point]) -> i128 {
+  var twice: i128 = 0
+  for at in 0..ring.size {
+    side = side_from(ring, at)
+    twice += i128(side.start.east) * side.end.north - i128(side.end.east) * side.start.north
+  }
+
+  twice.abs().div_round(2 * square_millimetres_per_hundredth, :half_even)
+    else panic("the divisor isn't 0")
+}

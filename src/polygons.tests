@@ -45,3 +45,25 @@ test "on the longest side, a miss by far less than a millimetre is told from a c
   expect is_simple(ring_of([(0, 0), (far, far - 1), (0, far), (1, 1)]))
   expect not is_simple(ring_of([(0, 0), (far, far - 1), (0, far), (far - 1, far - 2)]))
 }
+
+type Near = Int where -500_000 <= it <= 500_000
+
+test "the area and the sides agree with the model" (near: List<(Near, Near)>) {
+  spots: List<Spot> = near.map(((east, north)) => (Int(east), Int(north)))
+  expect area(ring_of(spots)) == shapes.area(spots)
+  expect side_lengths(ring_of(spots)).map(length => Int(length)) == shapes.lengths(spots)
+}
+
+test "only an exact half of a hundredth goes to the even one" {
+  (base, hundredths) = each((10_000, 0), (10_001, 1), (29_999, 1), (30_000, 2))
+  expect area(ring_of([(0, 0), (base, 0), (0, 1)])) == hundredths
+}
+
+test "a long side is rounded rightly, however near it is to a half" {
+  // Its square is n * n + n, which is a quarter short of the square of n and a half.
+  n = 1_000_000_000_000
+  expect side_lengths(ring_of([(0, 0), (n, 1_000_000)]))[0] == n
+
+  // This one is three quarters past the square of the half below n.
+  expect side_lengths(ring_of([(0, 0), (n - 1, 1_000_000)]))[0] == n
+}

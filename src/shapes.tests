@@ -29,7 +29,7 @@ fn points_in_common(one: (Spot, Spot), other: (Spot, Spot)) -> Int {
 }
 
 // Adds up the strip between each side and the east axis.
-pub fn twice_area(spots: [Spot]) -> Int {
+fn twice_area(spots: [Spot]) -> Int {
   sides(spots).sum(((a, b)) => (b.0 - a.0) * (a.1 + b.1)).abs()
 }
 
@@ -45,4 +45,14 @@ pub fn is_crossed(spots: [Spot]) -> Bool {
   }
 
   false
+}
+
+pub fn lengths(spots: [Spot]) -> List<Int> {
+  sides(spots).map(((a, b)) => distance(a, b).round().to_int() else panic("it's small"))
+}
+
+// In hundredths of a square metre.
+pub fn area(spots: [Spot]) -> Int {
+  (below, rest) = (twice_area(spots) / 20_000, twice_area(spots) % 20_000)
+  if rest > 10_000 or (rest == 10_000 and below % 2 == 1) { below + 1 } else { below }
 }
