@@ -10,6 +10,7 @@ import ./upload
 data Options {
   stream: cli.FileOrDash,  // the instrument's output, or - for standard input
   upload: cli.File?,       // also write the corners to FILE, for the instrument
+  plots: Bool,             // print a register of the plots and their areas, in place of the table
 }
 
 Options is cli.Cli { stream as "STREAM", upload as "--upload FILE" }
@@ -118,7 +119,13 @@ fn main() -> u8 {
     }
   }
 
-  io.write_stdout(report.corner_table(found, plots.members)) catch e {
+  output = if options.plots {
+    report.plot_register(found, plots.register)
+  } else {
+    report.corner_table(found, plots.members)
+  }
+
+  io.write_stdout(output) catch e {
     return io.report(exit_output_lost, "survey: the table is incomplete: {e}")
   }
 

@@ -269,20 +269,26 @@ fn boundary_of(take rows: List<Row>) -> List<Row> {
   rows
 }
 
-data Outline { plot: Name, corners: List<Int>, state: Text = "closed", problem: Text? = none }
+data Outline {
+  plot: Name,
+  corners: List<Int>,
+  boundary: List<Row>,
+  state: Text = "closed",
+  problem: Text? = none,
+}
 
 fn outline_from(day: [Line], rows: [Row], at: Int) -> Outline? {
   :begin(plot) = day[at].step else return none
   end = indexes(day).first_where(i => i > at and is_plot_code(day[i].step)) else day.size
   corners = rows.filter(row => at < row.at < end and not row.is_void)
-  whole = Outline { plot, corners: corners.map(row => row.at) }
+  whole = Outline { plot, corners: corners.map(row => row.at), boundary: boundary_of(corners) }
   if end == day.size or day[end].step is not :close {
     Outline { ..whole, state: "open", problem: "is never closed" }
   } else if Name.all.count(name => corners.any(row => row.point == name)) <= 2 {
     Outline { ..whole, state: "incomplete", problem: "has fewer than 3 corners" }
   } else if corners.any(row => row.millimetres.is_empty()) {
     Outline { ..whole, state: "incomplete", problem: "has an unplaced corner" }
-  } else if shapes.is_crossed(boundary_of(corners).map(row => row.spot())) {
+  } else if shapes.is_crossed(whole.boundary.map(row => row.spot())) {
     Outline { ..whole, state: "crossed", problem: "crosses or touches itself" }
   } else {
     whole
@@ -294,12 +300,13 @@ fn Row.plot_cells(self, day: [Line], rows: [Row]) -> Text? {
   "{outline.plot.spelling},{(try outline.corners.find(@at)) + 1},{outline.state}"
 }
 
+fn in_metres(count: Int) -> Text { (F64(count) / 1000.0).to_fixed(3) }
 fn line_of(at: Int?) -> Text { at.map(known => "{known + 1}") else "" }
 
 fn Row.csv(self, day: [Line], rows: [Row]) -> Text {
   var cells: List<Text> = [@point.spelling]
   for i in 0..3 {
-    cells.push(@millimetres.get(i).map(count => (F64(count) / 1000.0).to_fixed(3)) else "")
+    cells.push(@millimetres.get(i).map(count => in_metres(count)) else "")
   }
 
   cells.push(@status())
@@ -316,6 +323,18 @@ fn Row.csv(self, day: [Line], rows: [Row]) -> Text {
   cells.push(@fixed_at.map(at => line_of(at)).join(" "))
   cells.push(days.message(day, @at))
   cells.join(",") + "\n"
+}
+
+fn register_row(day: [Line], rows: [Row], at: Int) -> Text? {
+  outline = try outline_from(day, rows, at)
+  start = "{outline.plot.spelling},{outline.state}"
+  points = outline.boundary.map(row => row.point.spelling).join(" ")
+  if outline.problem is not none { return "{start},,,{points},,{at + 1}\n" }
+
+  spots = outline.boundary.map(row => row.spot())
+  area = (F64(shapes.area(spots)) / 100.0).to_fixed(2)
+  sides = shapes.lengths(spots).map(length => in_metres(length)).join(" ")
+  "{start},{area},{in_metres(shapes.lengths(spots).sum())},{points},{sides},{at + 1}\n"
 }
 
 fn warnings(day: [Line], rows: [Row], at: Int) -> List<Text> {
@@ -371,8 +390,8 @@ fn upload(rows: [Row]) -> Text {
   text
 }
 
-// `rows` is the table without its header.
-pub data Output { rows: Text, warnings: Text, upload: Text }
+// `rows` is the table. Neither it nor the register has its header.
+pub data Output { rows: Text, register: Text, warnings: Text, upload: Text }
 
 pub fn output(day: [Line]) -> Output? {
   if not day.any(line => line.step is :shoot(_)) { return none }
@@ -380,6 +399,7 @@ pub fn output(day: [Line]) -> Output? {
   rows = unshared.map(row => row.after_sharing(unshared))
   Output {
     rows: rows.map(row => row.csv(day, rows)).join(""),
+    register: indexes(day).filter_map(at => register_row(day, rows, at)).join(""),
     warnings: indexes(day).flat_map(at => warnings(day, rows, at)).join(""),
     upload: upload(rows),
   }

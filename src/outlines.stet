@@ -2,7 +2,7 @@
 
 import ./boundaries
 import ./corners { Corner, Warning }
-import ./polygons
+import ./polygons { Point }
 import ./survey { PlotMarker }
 
 // An incomplete outline was closed, but its corners don't give the plot's shape. Nor do those of a
@@ -12,8 +12,20 @@ pub type State = closed | crossed | incomplete | open
 // A corner's place in an outline. Corners are counted from 1.
 pub data Member { plot: Text, ordinal: Int, state: State }
 
-// `members` has an item for each corner.
-pub data Outlines { members: List<Member?>, warnings: List<Warning> = [] }
+// `line` is its BEGIN's, and `boundary` has indexes of corners.
+pub data Outline { plot: Text, line: Size, state: State, boundary: List<Size> }
+
+// Gives the ring to measure, if the outline has one.
+pub fn Outline.shape(self, found: [Corner]) -> List<Point>? {
+  if @state is :closed { boundaries.ring(found, @boundary) } else { none }
+}
+
+// `members` has an item for each corner, and `register` for each BEGIN.
+pub data Outlines {
+  members: List<Member?>,
+  register: List<Outline> = [],
+  warnings: List<Warning> = [],
+}
 
 type Beginning { plot: Text, line: Size, first_shot: Size }
 
@@ -128,6 +140,8 @@ fn Outlines.add(edit self, found: [Corner], begun: Beginning, end: Size, is_clos
   for before, at in indexes {
     @members[at] = Member { plot: begun.plot, ordinal: before + 1, state }
   }
+
+  @register.push(Outline { plot: begun.plot, line: begun.line, state, boundary })
 }
 
 pub fn follow(markers: [PlotMarker], found: [Corner]) -> Outlines {

@@ -1,9 +1,10 @@
-// Writes the table of corners as CSV.
+// Writes the table of corners, or the register of plots, as CSV.
 
 import csv
 import ./corners { Corner }
-import ./outlines { Member }
+import ./outlines { Member, Outline }
 import ./placing { Placement }
+import ./polygons
 
 type Column =
   | point
@@ -70,6 +71,34 @@ pub fn corner_table(found: [Corner], members: [Member?]) -> Text {
       ',',
       :lf,
     )
+  }
+
+  text
+}
+
+// The largest areas don't fit in a Decimal.
+fn with_places(units: i128, places: Int) -> Text {
+  one = 10.pow(places)
+  "{units / one}.{Int(units % one).zero_pad(places)}"
+}
+
+fn register_row(outline: Outline, found: [Corner]) -> List<Text> {
+  var area = "", perimeter = "", sides = ""
+  if outline.shape(found) is some(ring) {
+    lengths = polygons.side_lengths(ring)
+    area = with_places(polygons.area(ring), 2)
+    perimeter = with_places(lengths.sum(), 3)
+    sides = lengths.map(length => with_places(length, 3)).join(" ")
+  }
+
+  points = outline.boundary.map(at => found[at].shot.point.value).join(" ")
+  [outline.plot, outline.state.name, area, perimeter, points, sides, "{outline.line}"]
+}
+
+pub fn plot_register(found: [Corner], register: [Outline]) -> Text {
+  var text = "plot,outline,area,perimeter,points,sides,line\n"
+  for outline in register {
+    csv.add_exact_row(edit text, register_row(outline, found), ',', :lf)
   }
 
   text

@@ -22,6 +22,7 @@ grep -q '^007,1020.000,2000.000,,placed,' corners.csv
 printf '110001+007 81..10+01020000 82..10+02000000\r\n' | cmp - up.gsi
 "$PROGRAM" - < day.gsi | cmp - corners.csv
 cat day.gsi | "$PROGRAM" - | cmp - corners.csv
+"$PROGRAM" --plots day.gsi | grep -qx plot,outline,area,perimeter,points,sides,line
 
 # The upload never replaces the stream, however either is named.
 ln -s day.gsi link.gsi
