@@ -74,6 +74,12 @@ spec fn closes_only_shapes(members: [Member?], markers: [PlotMarker], found: [Co
   }
 }
 
+spec fn is_simple_if_closed(outline: Outline, found: [Corner]) -> Bool {
+  outline.state is not :closed
+    or (boundaries.ring(found, outline.boundary) returns _
+      and polygons.has_no_clash(boundaries.ring(found, outline.boundary)))
+}
+
 // A corner that's shot again counts once.
 fn has_enough_corners(found: [Corner], indexes: [Size]) -> Bool {
   proved require every at in indexes { at < found.size }
@@ -99,6 +105,9 @@ fn has_enough_corners(found: [Corner], indexes: [Size]) -> Bool {
 }
 
 fn Outlines.add(edit self, found: [Corner], begun: Beginning, end: Size, is_closed: Bool) {
+  claim @register.size == old @register.size + 1
+    and @register[..old @register.size] == old @register
+  claim @register.last() is some(outline) and is_simple_if_closed(outline, found)
   claim @members.size == old @members.size
   claim every at, member in @members {
     if member != (old @members)[at] and member is some(known) and known.state is :closed {
@@ -147,6 +156,9 @@ fn Outlines.add(edit self, found: [Corner], begun: Beginning, end: Size, is_clos
 pub fn follow(markers: [PlotMarker], found: [Corner]) -> Outlines {
   // Every closed outline has three different point numbers, and all its corners are placed.
   claim closes_only_shapes(result.members, markers, found)
+
+  // Its boundary never crosses or touches itself.
+  claim every outline in result.register { is_simple_if_closed(outline, found) }
 
   var outlines = Outlines { members: List.filled(found.size, none) }
   var current: Beginning? = none, first_lines = Map<Text, Size>()

@@ -1,5 +1,7 @@
 // Exact geometry on the grid. A ring is a list of points, in which the last is joined to the first.
 
+part proofs/polygons
+
 // A station and a shot's distance are each within a million kilometres of 0, so this has room to
 // spare. The product of two differences needs an i128.
 pub type Millimetres = Int where -4_000_000_000_000 <= it <= 4_000_000_000_000
@@ -54,22 +56,57 @@ fn Side.doubles_back(self, point: Point) -> Bool {
   @turn_to(point) == 0 and onward <= 0
 }
 
+fn turns_back(ring: [Point], at: Size) -> Bool {
+  side_from(ring, at).doubles_back(side_from(ring, next(ring, at)).end)
+}
+
+spec fn are_apart(ring: [Point], one: Size, other: Size) -> Bool {
+  one == other
+    or other == next(ring, one)
+    or one == next(ring, other)
+    or not side_from(ring, one).meets(side_from(ring, other))
+}
+
+pub spec fn has_no_clash(ring: [Point]) -> Bool {
+  ring.size >= 3 and every i in 0..ring.size {
+    not turns_back(ring, i) and every j in 0..ring.size { are_apart(ring, i, j) }
+  }
+}
+
 // Whether the ring's sides share no point but the corner where one follows another. Such a ring
 // always encloses an area.
 pub fn is_simple(ring: [Point]) -> Bool {
+  // The search misses no pair of sides. proofs/polygons.stet goes on to what that means on the
+  // ground.
+  claim result == has_no_clash(ring)
+
   if ring.size < 3 { return false }
 
-  sides = List.filled_by(ring.size, at => side_from(ring, at))
-  for at, side in sides {
-    if side.doubles_back(sides[next(ring, at)].end) { return false }
+  for at in 0..ring.size {
+    invariant every i in 0..at { not turns_back(ring, i) }
+
+    if turns_back(ring, at) { return false }
   }
 
   // Going from west to east, a side need only be compared with those that begin before it ends.
+  sides = List.filled_by(ring.size, at => side_from(ring, at))
   var order = List.filled_by(ring.size, at => at)
   order.sort_by_int(at => sides[at].west())
+  prove every i in 0..ring.size { order.has(i) }
+  prove every i in order { 0 <= i < ring.size }
+  prove every j in 0..order.size {
+    every i in 0..j { sides[order[i]].west() <= sides[order[j]].west() }
+  }
+
   for rank, one in order {
+    invariant every i in 0..rank {
+      every j in i + 1..order.size { are_apart(ring, order[i], order[j]) }
+    }
+
     side = sides[one]
     for later in rank + 1..order.size {
+      invariant every j in rank + 1..later { are_apart(ring, one, order[j]) }
+
       other = order[later]
       if sides[other].west() > side.east() { break }
       if other == next(ring, one) or one == next(ring, other) { continue }

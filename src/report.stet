@@ -83,6 +83,10 @@ fn with_places(units: i128, places: Int) -> Text {
 }
 
 fn register_row(outline: Outline, found: [Corner]) -> List<Text> {
+  // Only a closed outline has an area, a perimeter or sides.
+  claim result.size == 7
+  claim if outline.state is not :closed { result[2] == "" and result[3] == "" and result[5] == "" }
+
   var area = "", perimeter = "", sides = ""
   if outline.shape(found) is some(ring) {
     lengths = polygons.side_lengths(ring)

@@ -1,0 +1,98 @@
+part of polygons
+
+// Whether the point that's s / whole of the way along one side is t / whole of the way along the
+// other. Sides between grid points that meet at all do so at such a point.
+spec fn coincide(one: Side, s: Int, other: Side, t: Int, whole: Int) -> Bool {
+  whole > 0
+    and 0 <= s <= whole
+    and 0 <= t <= whole
+    and one.start.east * (whole - s) + one.end.east * s
+      == other.start.east * (whole - t) + other.end.east * t
+    and one.start.north * (whole - s) + one.end.north * s
+      == other.start.north * (whole - t) + other.end.north * t
+}
+
+proof fn lies_between(a: Int, b: Int, s: Int, whole: Int) {
+  require whole > 0, 0 <= s <= whole, a * (whole - s) + b * s == 0
+
+  claim min(a, b) <= 0 <= max(a, b)
+}
+
+proof fn reaches(one: Side, s: Int, other: Side, t: Int, whole: Int) {
+  require coincide(one, s, other, t, whole)
+
+  claim one.west() <= other.east() and one.south() <= other.north()
+  claim not one.misses_line_of(other)
+
+  prove one.west() * whole <= one.start.east * (whole - s) + one.end.east * s
+  prove other.start.east * (whole - t) + other.end.east * t <= other.east() * whole
+  prove one.south() * whole <= one.start.north * (whole - s) + one.end.north * s
+  prove other.start.north * (whole - t) + other.end.north * t <= other.north() * whole
+  prove other.turn_to(one.start) * (whole - s) + other.turn_to(one.end) * s == 0
+
+  lies_between(other.turn_to(one.start), other.turn_to(one.end), s, whole)
+}
+
+// Going back along (a, b) and going on along (c, d) never lead to one point.
+proof fn ways_part(a: Int, b: Int, back: Int, c: Int, d: Int, on: Int) {
+  require back <= 0, on >= 0, c * on == a * back, d * on == b * back
+  require a * d - b * c != 0 or a * c + b * d > 0
+
+  claim back == 0 and on == 0
+
+  prove (a * d - b * c) * on == 0
+  prove (a * c + b * d) * on == (a * a + b * b) * back
+  prove a * a + b * b >= 0
+  prove (a * a + b * b) * back <= 0
+  prove on == 0
+  prove a != 0 or b != 0
+}
+
+proof fn share_only_their_corner(one: Side, s: Int, other: Side, t: Int, whole: Int) {
+  require coincide(one, s, other, t, whole)
+  require one.end == other.start and not one.doubles_back(other.end)
+
+  claim s == whole and t == 0
+
+  (a, b) = (one.end.east - one.start.east, one.end.north - one.start.north)
+  (c, d) = (other.end.east - one.end.east, other.end.north - one.end.north)
+  prove c * t == a * (s - whole) and d * t == b * (s - whole)
+  prove one.turn_to(other.end) == a * d - b * c
+  ways_part(a, b, s - whole, c, d, t)
+}
+
+// If two sides of a simple ring have a point in common, it's where one ends and the next begins.
+pub proof fn a_simple_ring_never_touches_itself(
+  ring: [Point],
+  i: Size,
+  s: Int,
+  j: Size,
+  t: Int,
+  whole: Int,
+) {
+  require i < j < ring.size
+  require coincide(
+    Side { start: ring[i], end: ring[i + 1] },
+    s,
+    Side { start: ring[j], end: ring[(j + 1) % ring.size] },
+    t,
+    whole,
+  )
+
+  claim if is_simple(ring) {
+    (j == i + 1 and s == whole and t == 0)
+      or (i == 0 and j == ring.size - 1 and s == 0 and t == whole)
+  }
+
+  (one, other) = (side_from(ring, i), side_from(ring, j))
+  reaches(one, s, other, t, whole)
+  reaches(other, t, one, s, whole)
+  if has_no_clash(ring) {
+    prove are_apart(ring, i, j)
+    if j == i + 1 {
+      share_only_their_corner(one, s, other, t, whole)
+    } else {
+      share_only_their_corner(other, t, one, s, whole)
+    }
+  }
+}
