@@ -119,12 +119,22 @@ pub fn is_simple(ring: [Point]) -> Bool {
 
 // To the nearest millimetre. No square root of a whole number lies halfway.
 fn Side.length(self) -> i128 {
+  // It's within half a millimetre.
+  spec exact_square = (@end.east - @start.east).power(2) + (@end.north - @start.north).power(2)
+  claim result >= 0 and 4 * exact_square < (2 * result + 1) * (2 * result + 1)
+  claim result == 0 or (2 * result - 1) * (2 * result - 1) < 4 * exact_square
+
   square = squared_distance(@start, @end)
 
   // A float can land on the wrong side of a half, so it's only a first guess.
   var length = i128(F64(square).sqrt().to_int() else panic("a side fits on the grid"))
   while length > 0 and length * (length - 1) >= square { length -= 1 }
-  while length * (length + 1) < square { length += 1 }
+  while length * (length + 1) < square {
+    invariant length == 0 or (length > 0 and length * (length - 1) < square)
+
+    length += 1
+  }
+
   length
 }
 
@@ -135,10 +145,26 @@ pub fn side_lengths(ring: [Point]) -> List<i128> {
 
 const square_millimetres_per_hundredth = 10_000
 
+// Twice the signed area of the triangles from the grid's origin to the first `count` sides.
+spec fn swept(ring: [Point], count: Int) -> Int {
+  if not 0 < count <= ring.size { return 0 }
+  (start, end) = (ring[count - 1], ring[if count == ring.size { 0 } else { count }])
+  swept(ring, count - 1) + start.east * end.north - end.east * start.north
+}
+
+spec fn is_rounded_area(hundredths: Int, ring: [Point]) -> Bool {
+  error = (swept(ring, ring.size).abs() - hundredths * 20_000).abs()
+  error < 10_000 or (error == 10_000 and hundredths % 2 == 0)
+}
+
 // In hundredths of a square metre.
 pub fn area(ring: [Point]) -> i128 {
+  claim is_rounded_area(result, ring)
+
   var twice: i128 = 0
   for at in 0..ring.size {
+    invariant twice == swept(ring, at)
+
     side = side_from(ring, at)
     twice += i128(side.start.east) * side.end.north - i128(side.end.east) * side.start.north
   }

@@ -96,3 +96,82 @@ pub proof fn a_simple_ring_never_touches_itself(
     }
   }
 }
+
+proof fn swept_from(ring: [Point], first: Int, other: [Point], count: Int) {
+  require 0 <= first < ring.size, other == ring[first..] + ring[..first], 0 <= count <= ring.size
+  decreases count
+
+  claim swept(other, count) + swept(ring, first)
+    == if first + count <= ring.size {
+      swept(ring, first + count)
+    } else {
+      swept(ring, ring.size) + swept(ring, first + count - ring.size)
+    }
+
+  if count > 0 {
+    swept_from(ring, first, other, count - 1)
+    end = if first + count <= ring.size { first + count } else { first + count - ring.size }
+    prove other[count - 1] == ring[end - 1]
+    prove other[if count == ring.size { 0 } else { count }]
+      == ring[if end == ring.size { 0 } else { end }]
+    prove swept(other, count) - swept(other, count - 1) == swept(ring, end) - swept(ring, end - 1)
+  }
+}
+
+pub proof fn area_is_the_same_from_any_corner(ring: [Point], first: Size, other: [Point]) {
+  require first < ring.size, other == ring[first..] + ring[..first]
+
+  claim if area(ring) returns before and area(other) returns after { after == before }
+
+  swept_from(ring, first, other, ring.size)
+}
+
+proof fn swept_backwards(ring: [Point], other: [Point], count: Int) {
+  require other == ring.reversed(), 0 <= count < ring.size
+  decreases count
+
+  claim swept(other, count) == swept(ring, ring.size - 1 - count) - swept(ring, ring.size - 1)
+
+  if count > 0 {
+    swept_backwards(ring, other, count - 1)
+    prove other[count - 1] == ring[ring.size - count]
+      and other[count] == ring[ring.size - 1 - count]
+  }
+}
+
+pub proof fn area_is_the_same_in_either_direction(ring: [Point], other: [Point]) {
+  require other == ring.reversed()
+
+  claim if area(ring) returns before and area(other) returns after { after == before }
+
+  if ring.size > 0 {
+    swept_backwards(ring, other, ring.size - 1)
+    prove other[0] == ring[ring.size - 1] and other[ring.size - 1] == ring[0]
+    prove swept(other, ring.size) == -swept(ring, ring.size)
+  }
+}
+
+spec fn is_moved(ring: [Point], east: Int, north: Int, other: [Point]) -> Bool {
+  other.size == ring.size and every i, point in ring {
+    other[i].east == point.east + east and other[i].north == point.north + north
+  }
+}
+
+proof fn swept_elsewhere(ring: [Point], east: Int, north: Int, other: [Point], count: Int) {
+  require is_moved(ring, east, north, other), ring.size > 0, 0 <= count <= ring.size
+  decreases count
+
+  spec end = ring[if count == ring.size { 0 } else { count }]
+  claim swept(other, count)
+    == swept(ring, count) + east * (end.north - ring[0].north) - north * (end.east - ring[0].east)
+
+  if count > 0 { swept_elsewhere(ring, east, north, other, count - 1) }
+}
+
+pub proof fn area_is_the_same_anywhere(ring: [Point], east: Int, north: Int, other: [Point]) {
+  require is_moved(ring, east, north, other)
+
+  claim if area(ring) returns before and area(other) returns after { after == before }
+
+  if ring.size > 0 { swept_elsewhere(ring, east, north, other, ring.size) }
+}
