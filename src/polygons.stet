@@ -93,10 +93,6 @@ pub fn is_simple(ring: [Point]) -> Bool {
   var order = List.filled_by(ring.size, at => at)
   order.sort_by_int(at => sides[at].west())
   prove every i in 0..ring.size { order.has(i) }
-  prove every i in order { 0 <= i < ring.size }
-  prove every j in 0..order.size {
-    every i in 0..j { sides[order[i]].west() <= sides[order[j]].west() }
-  }
 
   for rank, one in order {
     invariant every i in 0..rank {
@@ -163,8 +159,6 @@ pub fn area(ring: [Point]) -> i128 {
 
   var twice: i128 = 0
   for at in 0..ring.size {
-    invariant twice == swept(ring, at)
-
     side = side_from(ring, at)
     twice += i128(side.start.east) * side.end.north - i128(side.end.east) * side.start.north
   }

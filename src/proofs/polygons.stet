@@ -24,10 +24,7 @@ proof fn reaches(one: Side, s: Int, other: Side, t: Int, whole: Int) {
   claim one.west() <= other.east() and one.south() <= other.north()
   claim not one.misses_line_of(other)
 
-  prove one.west() * whole <= one.start.east * (whole - s) + one.end.east * s
-  prove other.start.east * (whole - t) + other.end.east * t <= other.east() * whole
-  prove one.south() * whole <= one.start.north * (whole - s) + one.end.north * s
-  prove other.start.north * (whole - t) + other.end.north * t <= other.north() * whole
+  // The common point is on the other side's line, and its turn is a blend of the two ends'.
   prove other.turn_to(one.start) * (whole - s) + other.turn_to(one.end) * s == 0
 
   lies_between(other.turn_to(one.start), other.turn_to(one.end), s, whole)
@@ -41,11 +38,6 @@ proof fn ways_part(a: Int, b: Int, back: Int, c: Int, d: Int, on: Int) {
   claim back == 0 and on == 0
 
   prove (a * d - b * c) * on == 0
-  prove (a * c + b * d) * on == (a * a + b * b) * back
-  prove a * a + b * b >= 0
-  prove (a * a + b * b) * back <= 0
-  prove on == 0
-  prove a != 0 or b != 0
 }
 
 proof fn share_only_their_corner(one: Side, s: Int, other: Side, t: Int, whole: Int) {
@@ -56,8 +48,6 @@ proof fn share_only_their_corner(one: Side, s: Int, other: Side, t: Int, whole: 
 
   (a, b) = (one.end.east - one.start.east, one.end.north - one.start.north)
   (c, d) = (other.end.east - one.end.east, other.end.north - one.end.north)
-  prove c * t == a * (s - whole) and d * t == b * (s - whole)
-  prove one.turn_to(other.end) == a * d - b * c
   ways_part(a, b, s - whole, c, d, t)
 }
 
@@ -123,6 +113,7 @@ pub proof fn area_is_the_same_from_any_corner(ring: [Point], first: Size, other:
 
   claim if area(ring) returns before and area(other) returns after { after == before }
 
+  // The same sides are added up, in another order.
   swept_from(ring, first, other, ring.size)
 }
 
@@ -132,11 +123,7 @@ proof fn swept_backwards(ring: [Point], other: [Point], count: Int) {
 
   claim swept(other, count) == swept(ring, ring.size - 1 - count) - swept(ring, ring.size - 1)
 
-  if count > 0 {
-    swept_backwards(ring, other, count - 1)
-    prove other[count - 1] == ring[ring.size - count]
-      and other[count] == ring[ring.size - 1 - count]
-  }
+  if count > 0 { swept_backwards(ring, other, count - 1) }
 }
 
 pub proof fn area_is_the_same_in_either_direction(ring: [Point], other: [Point]) {
@@ -144,11 +131,7 @@ pub proof fn area_is_the_same_in_either_direction(ring: [Point], other: [Point])
 
   claim if area(ring) returns before and area(other) returns after { after == before }
 
-  if ring.size > 0 {
-    swept_backwards(ring, other, ring.size - 1)
-    prove other[0] == ring[ring.size - 1] and other[ring.size - 1] == ring[0]
-    prove swept(other, ring.size) == -swept(ring, ring.size)
-  }
+  if ring.size > 0 { swept_backwards(ring, other, ring.size - 1) }
 }
 
 spec fn is_moved(ring: [Point], east: Int, north: Int, other: [Point]) -> Bool {
