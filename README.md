@@ -2,7 +2,7 @@
 
 Turns a surveying instrument's output into a table of plot corners, using the units, station,
 direction and pole height that were in force for each shot. It also writes a compact upload for
-finding those corners again.
+finding those corners again, and can print a register of the plots' areas.
 
 Build it with `stet build`, and run it:
 
@@ -52,12 +52,13 @@ stream or the upload.
 | 41 `REF` | 21 circle reading on face one, and either 44 bearing, or 81 east and 82 north of a known mark | Sets the reference direction. |
 | 41 `POLE` | 87 height | Sets the pole height. |
 | 11 point number | 21 circle reading, 22 zenith angle, 31 slope distance, [87 pole height from now on] | Takes a shot. |
-| 41 `BEGIN` | 42 plot name | Begins an outline, whose corners are the shots that follow. |
+| 41 `BEGIN` | 42 plot name | Begins an outline, whose corners are the shots and USEs that follow. |
+| 41 `USE` | 11 point number | Makes that point the next corner, without a shot. |
 | 41 `CLOSE` | | Closes it. The first corner needn't be shot again. |
 | 41 `FIXPOLE` | 42 first, [43 last], 87 height | Corrects those shots' pole height. |
 | 41 `FIXREF` | 42 first, [43 last], and REF's words | Corrects or supplies their direction, at one station. |
-| 41 `RENAME` | 42 shot, 11 new point number | Renumbers a shot. |
-| 41 `VOID` | 42 first, [43 last] | Strikes shots out. |
+| 41 `RENAME` | 42 shot, 11 new point number | Renumbers a shot, or changes the number that a USE asks for. |
+| 41 `VOID` | 42 first, [43 last] | Strikes shots and USEs out. |
 
 A correction names shots by their *message* numbers, since point numbers can repeat. To add one in
 the office, append it on a new line with the next message number. Codes may be padded, as in
@@ -73,6 +74,36 @@ would be for the gap in the message numbers.
 
 The stream has no checksum, so a digit that turns into another goes unnoticed, and so does the loss of
 a name's character or an optional word.
+
+### Neighbouring plots
+Shoot each stone once, and USE it in the other plots. In examples/neighbours.gsi, plot 12/4 shares the
+side from A to B with plot 12/3:
+
+    410001+UNITS 42....+M 43....+GON
+    110002+S1 84....+01000000 85....+02000000 86....+00050000 88....+00001500
+    410003+REF 21....+00000000 44....+00000000
+    410004+POLE 87....+00001800
+    410005+BEGIN 42....+12/3
+    110006+A 21....+00000000 22....+10000000 31....+00030000
+    110007+B 21....+10000000 22....+10000000 31....+00040000
+    110008+C 21....+20000000 22....+10000000 31....+00030000
+    110009+D 21....+30000000 22....+10000000 31....+00040000
+    410010+CLOSE
+    410011+BEGIN 42....+12/4
+    410012+USE 11....+B
+    410013+USE 11....+A
+    110014+S2 84....+01040000 85....+02000000 86....+00050000 88....+00001500
+    110015+E 21....+00000000 22....+10000000 31....+00030000
+    410016+REF 21....+00000000 44....+00000000
+    410017+CLOSE
+
+A USE needs no station or direction. It takes the corner that holds that exact number after all
+corrections, even one that's shot later or in another job. It never holds a number itself, isn't a
+repeat, and adds nothing to the upload. It gets a warning if it's outside any outline. If no corner
+holds its number, or that corner is unplaced, it's `unplaced`, with a warning.
+
+VOID and RENAME name and cover a USE as they do a shot. FIXPOLE and FIXREF pass over one, and are
+refused if either end is one.
 
 ### Breaks in the message numbers
 The first message may have any number. Each later one, of any kind, should have one more than the
@@ -96,26 +127,62 @@ A correction is refused if either of its ends falls in an earlier job. Correct a
 end of its own lines, with its own next message number.
 
 ## The output
-The table is CSV, with a row for every shot. In a spreadsheet, import `point` and `plot` as text, or
-`007` becomes 7 and a name that starts with `=` is run as a formula.
+The table is CSV, with a row for every shot and USE. In a spreadsheet, import `point` and `plot` as
+text, or `007` becomes 7 and a name that starts with `=` is run as a formula.
 
 | Columns | What they hold |
 |-|-|
 | `east`, `north`, `height` | Metres on a flat grid, with no correction for curvature or map scale. A height needs words 86, 87 and 88. |
-| `status` | `placed`, `unplaced` or `void` |
-| `plot`, `corner`, `outline` | The plot, the corner's place in it, and whether it's `closed`, `open` or `incomplete` (an unplaced corner, or fewer than three different point numbers) |
-| `repeats_line` | The line where another corner got this number first |
-| `line` to `correction_lines` | The lines of the shot, its units, station, direction and pole height, and its corrections |
+| `status` | `placed`, `shared` (by a USE), `unplaced` or `void` |
+| `plot`, `corner`, `outline` | The plot, the corner's place in it, and whether it's `closed`, `crossed`, `open` or `incomplete` (an unplaced corner, or fewer than three different point numbers) |
+| `repeats_line` | The line where another corner got this number first, or where a shared corner got it |
+| `line` to `correction_lines` | The lines of the shot, its units, station, direction and pole height, and its corrections. A USE's four settings are blank. |
 | `message` | The shot as it was sent |
 
 An outline is judged after all corrections, and without its void shots. A, B, A is `incomplete`, and
-A, B, C, A is `closed`.
+A, B, C, A is `closed`, unless its boundary makes it `crossed`.
 
 The upload has a line for each placed shot that isn't a repeat, with its east, north and height in
 millimetres. So the first corner keeps a repeated number. To settle a repeat, RENAME or VOID one of
 the two.
 
     110001+007 81..10+01020000 82..10+02000000 83..10+00049700
+
+### The boundary
+An outline's boundary joins its corners in order and returns to the first, using the table's east and
+north. Void rows are left out. So are check shots, which keep their rows, places and repeat warnings:
+- a corner with the same number as the last one kept, and at most 0.100 m from it on the grid;
+- then the last one kept, if it matches the first in that way and isn't the first itself.
+
+Any other repeat counts, at its own coordinates.
+
+An outline that would be `closed` is `crossed`, with a warning, if its boundary encloses no area, or if
+two sides share any point but the corner where one follows the other. So touching and doubling back
+count, but a stone along a straight side is fine.
+
+**Overlaps between plots aren't checked,** and nor are gaps. Each outline is judged alone.
+
+### The register
+`--plots` prints a row for every BEGIN, in place of the table. Warnings, refusals, exit codes and the
+upload are the same.
+
+    tmp/main examples/neighbours.gsi --plots
+
+```
+plot,outline,area,perimeter,points,sides,line
+12/3,closed,2400.00,200.000,A B C D,50.000 50.000 50.000 50.000,5
+12/4,closed,600.00,120.000,B A E,50.000 40.000 30.000,11
+```
+
+| Columns | What they hold |
+|-|-|
+| `area` | Square metres, worked out exactly and then rounded to two decimals, halves to even |
+| `perimeter` | The sum of the printed sides |
+| `points` | The boundary's point numbers |
+| `sides` | Level lengths in metres, to the nearest millimetre, from the first corner on |
+| `line` | The BEGIN's line |
+
+`area`, `perimeter` and `sides` are blank unless the outline is `closed`.
 
 ## What's proved, and what's tested
 These are proved, for the calls that don't panic:
@@ -133,7 +200,8 @@ These are proved, for the calls that don't panic:
 - **Corrections.** One makes its change to every shot between its ends, adds its line to them, and
   changes no other shot and no setting in force. Its ends are shots at most 9,999 message numbers back,
   counting messages of every kind, and it never changes a shot of another job. No message alters a
-  shot's readings or station, or brings a void shot back.
+  shot's readings or station, or brings a void shot back. VOID and RENAME cover a USE in the same way,
+  and FIXPOLE and FIXREF never change one.
 - **Refusals.** A line that's been read is refused exactly when it's a REF or a correction that
   NOTES.md rules out. After any line is refused, neither the table nor the upload is written. Which
   lines can be read, which are comments, and noticing an unended one are only tested.
@@ -142,22 +210,37 @@ These are proved, for the calls that don't panic:
 - **Placing.** A shot gets coordinates exactly when it has a station, a direction and a distance, and
   isn't void. It gets a height exactly when it also has all three heights. The trigonometry and the
   rounding are only tested.
-- **Repeats.** Of any two corners with one number, the one that got it later is marked as a repeat and
+- **Repeats.** Of any two shots with one number, the one that got it later is marked as a repeat and
   given a warning. No number is chosen for the upload twice, the position that's chosen is that of the
   corner that had it first, and every placed corner that isn't a repeat is chosen.
+- **Shared corners.** A USE that isn't void has the position of the corner that holds its number, and
+  is unplaced only if there's none, or that one is unplaced. The very same position is chosen for the
+  upload under that number. A USE is never a repeat, and is never chosen itself.
 - **Outlines.** A corner's outline is `closed` only if it lies between its plot's BEGIN and a CLOSE,
-  and the shots there that aren't void are all placed and have three different point numbers. That
-  every such outline is `closed` is only tested, as are the corners' places and the warnings.
+  and the corners there that aren't void are all placed or shared, and have three different point
+  numbers. That every such outline is `closed` or `crossed` is only tested, as are the corners' places
+  and the warnings.
+- **Boundaries.** If the register calls an outline `closed`, no two sides of its boundary share any
+  point but the corner where one follows the other. No other outline has an area. Which corners make
+  up the boundary, that a `crossed` one really crosses or touches itself, that a `closed` one encloses
+  some area, and that the table agrees with the register are only tested.
+- **Areas.** An area is the exact one from the corners' coordinates, to the nearest hundredth with
+  halves to even. It's the same from any starting corner, in either direction, and anywhere on the
+  grid. A side's length is right to the nearest millimetre. Listing the sides, adding them up and
+  printing these figures are only tested.
 
 The proofs stop there. Noting which shots a BEGIN or a CLOSE comes between, passing each stage's
-results to the next, and writing the table, the warnings and the upload are only tested, and so is the
-rule that the upload matches the table.
+results to the next, and writing the table, the register, the warnings and the upload are only tested,
+and so is the rule that the upload matches the table.
 
 The tests compare every column, warning, exit code and upload with a slow model, on generated days.
 Those have every kind of message, every unit, corrections that have to be refused, and message numbers
 that wrap, start again, repeat and skip. Lines that begin with `*` and damaged lines have tests of their
 own, and another test cuts the power while the upload is saved. Arithmetic, indexes and the order of
-the lines are checked as the program runs.
+the lines are checked as the program runs. The check for crossings is compared with a slow model too,
+on every boundary of up to five corners on a 3 by 3 grid, and on longer, generated ones.
 
 The whole stream is held in memory. A million shots take about 2 seconds and 0.6 GB, or nearly twice as
-long and 0.8 GB with a break at every message.
+long and 0.8 GB with a break at every message. A boundary of 10,000 corners takes about half a second
+at worst. That grows with the square of the number of sides that one north-south line meets, so a
+circle of a million corners takes 2 seconds, but an upright square of 200,000 takes 8.
