@@ -29,5 +29,13 @@ pub fn without_check_shots(found: [Corner], indexes: [Size]) -> List<Size> {
 }
 
 pub fn ring(found: [Corner], boundary: [Size]) -> List<Point> {
+  // What's judged and measured is the corners' own east and north.
+  claim result.size == boundary.size
+  claim every i, at in boundary {
+    found[at].placement is :placed(position) | :shared(position, _)
+      and result[i].east == position.east.units
+      and result[i].north == position.north.units
+  }
+
   boundary.map(at => grid_point(found[at]) else panic("only placed corners make a ring"))
 }

@@ -122,7 +122,7 @@ fn Side.length(self) -> i128 {
 
   square = squared_distance(@start, @end)
 
-  // A float can land on the wrong side of a half, so it's only a first guess.
+  // The float is only a first guess. The loops make it exact, whichever way it's off.
   var length = i128(F64(square).sqrt().to_int() else panic("a side fits on the grid"))
   while length > 0 and length * (length - 1) >= square { length -= 1 }
   while length * (length + 1) < square {
