@@ -1,5 +1,11 @@
 # Notes
 
+## Open questions
+- **Should `--only` hide a break in the message numbers that's outside the plot?** Its ticket leaves
+  out warnings about the rest of the day, but doesn't name rule 8, so we keep that rule: every break is
+  printed, with or without `--plots`, and the exit code is then 1. A line that was lost elsewhere may
+  have been the plot's station or a correction to it, and nothing else would say so.
+
 ## Rules that must always hold
 1. A shot is worked out with the units, station, direction and pole height that were in force for
    it. A later setting never moves a corner that's already placed.
@@ -18,6 +24,8 @@
 11. A shared corner has exactly the coordinates that the upload gives for its number.
 12. Only a closed outline has an area, and its boundary never crosses or touches itself.
 13. A boundary's area is the same from any starting corner, in either direction, anywhere on the grid.
+14. Every row that `--only` prints is exactly as it is without the option.
+15. No row or warning of the chosen plot is left out.
 
 ## Other rules
 - A word's own unit wins over UNITS. `units_line` is the UNITS in force, whether or not it was used.
@@ -55,3 +63,6 @@
 - A stream with no shots is refused, even if it has a USE. So is an upload that would overwrite the
   table, the register or any day's stream: a file with a readable line that has a word other than 11
   and 81–83.
+- With `--only`, a warning goes by the line that it's printed with. So a later shot that repeats one of
+  the plot's numbers isn't warned of, and nor is a second CLOSE.
+- If no plot has the name and the upload would be refused too, "no plot" is the reason given.
