@@ -3,6 +3,7 @@ import io
 import ./corners { Warning }
 import ./outlines
 import ./report
+import ./selection { Selection }
 import ./survey { Break, Survey }
 import ./upload
 
@@ -11,9 +12,12 @@ data Options {
   stream: cli.FileOrDash,  // the instrument's output, or - for standard input
   upload: cli.File?,       // also write the corners to FILE, for the instrument
   plots: Bool,             // print a register of the plots and their areas, in place of the table
+  only: Text?,             // show just this plot's rows and warnings, and any breaks in the numbers
 }
 
-Options is cli.Cli { stream as "STREAM", upload as "--upload FILE" }
+Options is cli.Cli {
+  stream as "STREAM", upload as "--upload FILE", only as "--only NAME"
+}
 
 const exit_with_warnings = 1
 const exit_refused = 2
@@ -71,6 +75,19 @@ fn break_warning(step: Break) -> Warning {
   }
 }
 
+// Every break is shown, wherever it is, since a lost line may have been the chosen plot's station
+// or a correction to it.
+fn warnings_to_print(
+  breaks: [Break],
+  take others: List<Warning>,
+  shown: Selection,
+) -> List<Warning> {
+  others.retain(warning => shown.has(warning.line))
+  var warnings = breaks.map(break_warning) + others
+  warnings.sort_by(warning => warning.line)  // It's stable, so a break stays first on its line.
+  warnings
+}
+
 fn check_upload_target(path: Path) {
   if io.stat(path)?.kind is not some(:file) { return }
   if io.is_same_file(path, "/dev/stdout") { fail Refused.onto_table }
@@ -100,6 +117,7 @@ fn main() -> u8 {
     return io.report(exit_refused, "survey: {e}")
   }
 
+  shown = Selection(job, options.only) catch e { return io.report(exit_refused, "survey: {e}") }
   if options.upload is some(target) {
     check_upload_target(target.path()) catch e { return io.report(exit_refused, "survey: {e}") }
   }
@@ -108,9 +126,8 @@ fn main() -> u8 {
   plots = outlines.follow(job.plot_markers, found)
 
   // The warnings go first, so that they're seen even if the table's reader goes away.
-  var warnings =
-    job.breaks.map(break_warning) + found.flat_map(corner => corner.warnings()) + plots.warnings
-  warnings.sort_by(warning => warning.line)  // It's stable, so a break stays first on its line.
+  others = found.flat_map(corner => corner.warnings()) + plots.warnings
+  warnings = warnings_to_print(job.breaks, others, shown)
   for warning in warnings { io.print_error("line {warning.line}: {warning.text}") }
 
   if options.upload is some(target) {
@@ -120,9 +137,9 @@ fn main() -> u8 {
   }
 
   output = if options.plots {
-    report.plot_register(found, plots.register)
+    report.plot_register(found, plots.register, shown)
   } else {
-    report.corner_table(found, plots.members)
+    report.corner_table(found, plots.members, shown)
   }
 
   io.write_stdout(output) catch e {

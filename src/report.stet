@@ -5,6 +5,7 @@ import ./corners { Corner }
 import ./outlines { Member, Outline }
 import ./placing { Placement }
 import ./polygons
+import ./selection { Selection }
 
 type Column =
   | point
@@ -61,10 +62,11 @@ fn cell(corner: Corner, member: Member?, column: Column) -> Text {
 }
 
 // Cells aren't escaped for spreadsheets, since that would change a point number such as 007.
-pub fn corner_table(found: [Corner], members: [Member?]) -> Text {
+pub fn corner_table(found: [Corner], members: [Member?], shown: Selection) -> Text {
   var text = ""
   csv.add_exact_row(edit text, Column.all.map(column => Text(column.name)), ',', :lf)
   for at, corner in found {
+    if not shown.has(corner.shot.source.line) { continue }
     csv.add_exact_row(
       edit text,
       Column.all.map(column => cell(corner, members[at], column)),
@@ -99,9 +101,10 @@ fn register_row(outline: Outline, found: [Corner]) -> List<Text> {
   [outline.plot, outline.state.name, area, perimeter, points, sides, "{outline.line}"]
 }
 
-pub fn plot_register(found: [Corner], register: [Outline]) -> Text {
+pub fn plot_register(found: [Corner], register: [Outline], shown: Selection) -> Text {
   var text = "plot,outline,area,perimeter,points,sides,line\n"
   for outline in register {
+    if not shown.has(outline.line) { continue }
     csv.add_exact_row(edit text, register_row(outline, found), ',', :lf)
   }
 
