@@ -1042,7 +1042,9 @@ fn check_against_model(take day: List<Line>) {
 
     refused = List.filled_by(day.size, at => model.refusal(day, at))
     if refused.all(why => why is none) {
-      return check_output(run, with_plots.stdout, model.output(day))
+      check_output(run, with_plots.stdout, model.output(day))
+      for plot in Name.all { check_one_plot(day, plot) }
+      return
     }
 
     var stderr = ""
@@ -1069,6 +1071,22 @@ fn check_output(run: CommandResult, register: Str, output: model.Output?) {
   expect run.stderr == expected.warnings
   expect run.exit_code == if expected.warnings.is_empty() { 0 } else { 1 }
   expect read_file("up.gsi") == expected.upload
+}
+
+fn check_one_plot(day: [Line], plot: Name) {
+  write_file("up.gsi", "old")
+  run = run_command("- --only {plot.spelling} --upload up.gsi", input: days.stream(day))
+  expected = model.output(day, plot)
+  if expected is not none and not day.any(line => line.step == :begin(plot)) {
+    stderr = "survey: the stream has no plot named {plot.spelling}\n"
+    expect run == CommandResult { exit_code: 2, stderr }
+    expect read_file("up.gsi") == "old"
+    return
+  }
+
+  with_plots = run_command("- --only {plot.spelling} --plots", input: days.stream(day))
+  expect with_plots.stderr == run.stderr and with_plots.exit_code == run.exit_code
+  check_output(run, with_plots.stdout, expected)
 }
 
 fn setting_up() -> List<Step> {

@@ -337,7 +337,13 @@ fn register_row(day: [Line], rows: [Row], at: Int) -> Text? {
   "{start},{area},{in_metres(shapes.lengths(spots).sum())},{points},{sides},{at + 1}\n"
 }
 
-fn warnings(day: [Line], rows: [Row], at: Int) -> List<Text> {
+fn is_shown(day: [Line], at: Int, only: Name?) -> Bool {
+  plot = only else return true
+  start = latest(day, at, step => step is :begin(_)) else return false
+  day[start].step == :begin(plot) and not day[start..at].any(line => line.step is :close)
+}
+
+fn warnings(day: [Line], rows: [Row], at: Int, only: Name?) -> List<Text> {
   var texts = List<Text>()
   if number_step(day, at) is some((before, number))
       and number != before + 1
@@ -346,6 +352,7 @@ fn warnings(day: [Line], rows: [Row], at: Int) -> List<Text> {
     texts.push("message {number} follows message {before}: {advice}")
   }
 
+  if not is_shown(day, at, only) { return texts }
   if rows.first_where(row => row.at == at) is some(row) {
     point = row.point.spelling
     if row.lack is some(lack) { texts.push("point {point} is unplaced: {lack}") }
@@ -372,7 +379,7 @@ fn warnings(day: [Line], rows: [Row], at: Int) -> List<Text> {
     texts.push("there's no open plot to close")
   }
 
-  texts.map(text => "line {at + 1}: {text}\n")
+  texts
 }
 
 fn upload(rows: [Row]) -> Text {
@@ -393,14 +400,17 @@ fn upload(rows: [Row]) -> Text {
 // `rows` is the table. Neither it nor the register has its header.
 pub data Output { rows: Text, register: Text, warnings: Text, upload: Text }
 
-pub fn output(day: [Line]) -> Output? {
+pub fn output(day: [Line], only: Name? = none) -> Output? {
   if not day.any(line => line.step is :shoot(_)) { return none }
   unshared = indexes(day).filter_map(at => row_of(day, at))
   rows = unshared.map(row => row.after_sharing(unshared))
+  shown = indexes(day).filter(at => is_shown(day, at, only))
   Output {
-    rows: rows.map(row => row.csv(day, rows)).join(""),
-    register: indexes(day).filter_map(at => register_row(day, rows, at)).join(""),
-    warnings: indexes(day).flat_map(at => warnings(day, rows, at)).join(""),
+    rows: rows.filter(row => shown.has(row.at)).map(row => row.csv(day, rows)).join(""),
+    register: shown.filter_map(at => register_row(day, rows, at)).join(""),
+    warnings: indexes(day)
+      .flat_map(at => warnings(day, rows, at, only).map(text => "line {at + 1}: {text}\n"))
+      .join(""),
     upload: upload(rows),
   }
 }
