@@ -82,6 +82,17 @@ fn warnings_to_print(
   take others: List<Warning>,
   shown: Selection,
 ) -> List<Warning> {
+  // No break is hidden, and nor is any warning of the chosen plot.
+  claim every step in breaks { result.has(break_warning(step)) }
+  claim every warning in old others {
+    if shown.has(warning.line) { result.has(warning) }
+  }
+
+  // The rest of the day's are left out.
+  claim every warning in result {
+    shown.has(warning.line) or breaks.any(step => break_warning(step) == warning)
+  }
+
   others.retain(warning => shown.has(warning.line))
   var warnings = breaks.map(break_warning) + others
   warnings.sort_by(warning => warning.line)  // It's stable, so a break stays first on its line.
@@ -102,6 +113,10 @@ fn main() -> u8 {
   // Nothing is written from a stream that was refused.
   claim before io.save_or_print(_, _) { read_survey returned _ }
   claim before io.write_stdout(_) { read_survey returned _ }
+
+  // Nor is anything written if there's no such plot as the one that's asked for.
+  claim before io.save_or_print(_, _) { Selection.new returned _ }
+  claim before io.write_stdout(_) { Selection.new returned _ }
 
   // No file is replaced without a look at what it holds.
   claim before io.save_or_print(target, _) {

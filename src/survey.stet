@@ -99,6 +99,12 @@ pub type Survey {
     every i in 0..j { @shots[i].point.line != @shots[j].point.line }
   }
 
+  // The BEGINs and CLOSEs are in line order, so a line's plot can be found by binary search.
+  claim every marker in @plot_markers { marker.line <= @line }
+  claim every j in 0..@plot_markers.size {
+    every i in 0..j { @plot_markers[i].line < @plot_markers[j].line }
+  }
+
 spec fn is_in_order(shots: [Shot]) -> Bool {
   every j in 0..shots.size {
     every i in 0..j {
