@@ -61,18 +61,40 @@ fn cell(corner: Corner, member: Member?, column: Column) -> Text {
   }
 }
 
+fn corner_row(corner: Corner, member: Member?) -> List<Text> {
+  Column.all.map(column => cell(corner, member, column))
+}
+
+fn column_names() -> List<Text> { Column.all.map(column => Text(column.name)) }
+
+spec fn csv_line(row: [Text]) -> [u8] { csv.format_row(row, row.size, ',') + "\n" }
+
+// What's printed for the first `count` corners.
+spec fn table_rows(found: [Corner], members: [Member?], shown: Selection, count: Int) -> [u8] {
+  if count <= 0 { return [] }
+  at = count - 1
+  before = table_rows(found, members, shown, at)
+  if found.get(at) is some(corner)
+      and members.get(at) is some(member)
+      and shown.has(corner.shot.source.line) {
+    before + csv_line(corner_row(corner, member))
+  } else {
+    before
+  }
+}
+
 // Cells aren't escaped for spreadsheets, since that would change a point number such as 007.
 pub fn corner_table(found: [Corner], members: [Member?], shown: Selection) -> Text {
+  // Every chosen line has its row, in order, and the choice has no say in what a row holds.
+  claim result == csv_line(column_names()) + table_rows(found, members, shown, found.size)
+
   var text = ""
-  csv.add_exact_row(edit text, Column.all.map(column => Text(column.name)), ',', :lf)
+  csv.add_exact_row(edit text, column_names(), ',', :lf)
   for at, corner in found {
+    invariant text == csv_line(column_names()) + table_rows(found, members, shown, at)
+
     if not shown.has(corner.shot.source.line) { continue }
-    csv.add_exact_row(
-      edit text,
-      Column.all.map(column => cell(corner, members[at], column)),
-      ',',
-      :lf,
-    )
+    csv.add_exact_row(edit text, corner_row(corner, members[at]), ',', :lf)
   }
 
   text
@@ -101,9 +123,22 @@ fn register_row(outline: Outline, found: [Corner]) -> List<Text> {
   [outline.plot, outline.state.name, area, perimeter, points, sides, "{outline.line}"]
 }
 
+const register_header = "plot,outline,area,perimeter,points,sides,line\n"
+
+spec fn register_rows(found: [Corner], register: [Outline], shown: Selection) -> [u8] {
+  last = register.last() else return []
+  before = register_rows(found, register[..register.size - 1], shown)
+  if shown.has(last.line) { before + csv_line(register_row(last, found)) } else { before }
+}
+
 pub fn plot_register(found: [Corner], register: [Outline], shown: Selection) -> Text {
-  var text = "plot,outline,area,perimeter,points,sides,line\n"
-  for outline in register {
+  // Every chosen BEGIN has its row, in the same way as in the table.
+  claim result == register_header + register_rows(found, register, shown)
+
+  var text = Text(register_header)
+  for at, outline in register {
+    invariant text == register_header + register_rows(found, register[..at], shown)
+
     if not shown.has(outline.line) { continue }
     csv.add_exact_row(edit text, register_row(outline, found), ',', :lf)
   }
