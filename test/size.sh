@@ -23,3 +23,16 @@ BEGIN {
 awk -F, 'BEGIN { split("0 10 0 -10", east, " "); split("10 0 -10 0", north, " "); split("50 49 49 50", height, " ") }
 NR > 1 && $2 == $6 + east[$7] && $3 == north[$7] && $4 == height[$7] && $8 == "closed" { right++ }
 END { exit right != 200000 }' corners.csv
+
+# One plot's rows are as they are in the whole table, and the upload is still the whole day's.
+"$PROGRAM" --only 4999 big.gsi --upload only.gsi > one.csv
+awk -F, 'NR == 1 || $6 == 4999' corners.csv | cmp - one.csv
+cmp up.gsi only.gsi
+
+# Every outline may have the chosen name, and each after the first is then warned of.
+sed 's/BEGIN .*/BEGIN 42....+P/' big.gsi > same.gsi
+code=0
+timeout 20 "$PROGRAM" same.gsi --only P > all.csv 2> warnings.txt || code=$?
+[ "$code" = 1 ]
+[ "$(wc -l < warnings.txt)" -eq 49999 ]
+awk -F, -v OFS=, 'NR > 1 { $6 = "P" } { print }' corners.csv | cmp - all.csv
