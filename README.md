@@ -2,7 +2,7 @@
 
 Turns a surveying instrument's output into a table of plot corners, using the units, station,
 direction and pole height that were in force for each shot. It also writes a compact upload for
-finding those corners again, and can print a register of the plots' areas.
+finding those corners again, and can print a register of the plots' areas, or show just one plot.
 
 Build it with `stet build`, and run it:
 
@@ -184,6 +184,39 @@ plot,outline,area,perimeter,points,sides,line
 
 `area`, `perimeter` and `sides` are blank unless the outline is `closed`.
 
+### Just one plot
+`--only NAME` shows one plot's rows and warnings. For the second of the two neighbouring plots:
+
+    tmp/main examples/neighbours.gsi --only 12/4 | cut -d, -f1-8
+
+```
+point,east,north,height,status,plot,corner,outline
+B,1040.000,2000.000,49.700,shared,12/4,1,closed
+A,1000.000,2030.000,49.700,shared,12/4,2,closed
+E,1040.000,2030.000,49.700,placed,12/4,3,closed
+```
+
+It works on the register too:
+
+    tmp/main examples/neighbours.gsi --plots --only 12/3
+
+```
+plot,outline,area,perimeter,points,sides,line
+12/3,closed,2400.00,200.000,A B C D,50.000 50.000 50.000 50.000,5
+```
+
+It takes every outline whose BEGIN has that exact name, so `7` isn't `07`. A plot's lines run from its
+BEGIN to its CLOSE. If it's never closed, they stop before the next BEGIN, or at the end of the stream.
+- **Rows.** Each shot and USE on those lines has its usual row, even a void one. The whole stream is
+  still read, so settings, shared corners and corrections from outside the plot apply.
+- **Warnings.** Those on the plot's lines are printed. **So is every break in the message numbers,**
+  wherever it is, since a lost line may have been the plot's station or a correction to it. The rest
+  are left out. The exit code is 1 if a warning is printed, and 0 if none is.
+- **Refusals.** A stream is refused in the same words as without the option. Otherwise, if no BEGIN has
+  the name, it says that there's "no plot", exits with 2 and writes nothing. A plot with no corners
+  isn't refused.
+- **The upload** is still the whole day's, so run without `--only` to see all the warnings about it.
+
 ## What's proved, and what's tested
 These are proved, for the calls that don't panic:
 - **Values.** Each length and angle comes from the word that's given for it above, without rounding,
@@ -228,17 +261,24 @@ These are proved, for the calls that don't panic:
   halves to even. It's the same from any starting corner, in either direction, and anywhere on the
   grid. A side's length is right to the nearest millimetre. Listing the sides, adding them up and
   printing these figures are only tested.
+- **One plot.** Given the BEGINs and CLOSEs that were noted, `--only` chooses just the lines described
+  above. A name is refused exactly when none of those BEGINs has it, and then nothing is written. The
+  table and the register have a row for each corner or outline on those lines, in order, and no other.
+  From the same corners and outlines, a row's text is the same as without the option. Every warning on
+  those lines is kept for printing, as is every break's, and no other. The warnings' order, the exit
+  code and that the upload stays the same are only tested.
 
-The proofs stop there. Noting which shots a BEGIN or a CLOSE comes between, passing each stage's
-results to the next, and writing the table, the register, the warnings and the upload are only tested,
-and so is the rule that the upload matches the table.
+The proofs stop there. Noting each BEGIN and CLOSE and where it comes, passing each stage's results to
+the next, and writing the cells of the table and the register, the warnings and the upload are only
+tested, and so is the rule that the upload matches the table.
 
-The tests compare every column, warning, exit code and upload with a slow model, on generated days.
-Those have every kind of message, every unit, corrections that have to be refused, and message numbers
-that wrap, start again, repeat and skip. Lines that begin with `*` and damaged lines have tests of their
-own, and another test cuts the power while the upload is saved. Arithmetic, indexes and the order of
-the lines are checked as the program runs. The check for crossings is compared with a slow model too,
-on every boundary of up to five corners on a 3 by 3 grid, and on longer, generated ones.
+The tests compare every column, warning, exit code and upload with a slow model, on generated days,
+both whole and a plot at a time. The days have every kind of message, every unit, corrections that have
+to be refused, and message numbers that wrap, start again, repeat and skip. Lines that begin with `*`
+and damaged lines have tests of their own, and another test cuts the power while the upload is saved.
+Arithmetic, indexes and the order of the lines are checked as the program runs. The check for crossings
+is compared with a slow model too, on every boundary of up to five corners on a 3 by 3 grid, and on
+longer, generated ones.
 
 The whole stream is held in memory. A million shots take about 2 seconds and 0.6 GB, or nearly twice as
 long and 0.8 GB with a break at every message. A boundary of 10,000 corners takes about half a second
