@@ -218,59 +218,64 @@ BEGIN to its CLOSE. If it's never closed, they stop before the next BEGIN, or at
 - **The upload** is still the whole day's, so run without `--only` to see all the warnings about it.
 
 ## What's proved, and what's tested
-These are proved, for the calls that don't panic:
+The program works in stages: it reads the lines, follows the messages, places the corners, judges the
+outlines and prints. Each rule below is proved for its own stage, provided that the run doesn't crash.
+For all of them, these jobs are **only tested**:
+- splitting the stream into lines, and handing the options and each stage's results to the next;
+- recording each BEGIN and CLOSE in its place, and making one outline for every BEGIN;
+- writing out the cells, the warnings and the upload, and so that the upload matches the table;
+- the line that each warning is given, the warnings' order, and the exit code.
+
+These are **proved**, except where they say otherwise:
 - **Values.** Each length and angle comes from the word that's given for it above, without rounding,
   in the word's own unit or else that of the UNITS in force. Point numbers keep their exact text.
   Splitting a line into words, reading their digits, and telling which code or unit is named are only
   tested.
-- **Settings.** A message replaces the setting that it gives, along with its line, and leaves the
-  others, except that a move ends the direction. A shot is stored with the settings in force, and
-  replaces no other. Once it has a direction, nothing but a correction changes it.
+- **Settings.** A message replaces the setting that it gives and leaves the others, except that a move
+  ends the direction. A shot is stored with the settings in force and the lines that gave them, and
+  replaces no other shot. Once it has a direction, nothing but a correction changes it.
 - **Moves.** A direction from before a move is never used after it. Of the shots already taken, a REF
   reaches just those that are waiting at its own station. A FIXREF never covers two stations.
-- **Message numbers.** Every break is noted once, with its line and its two numbers, and an unbroken
-  stream has none. Printing a warning for each is only tested.
-- **Corrections.** One makes its change to every shot between its ends, adds its line to them, and
-  changes no other shot and no setting in force. Its ends are shots at most 9,999 message numbers back,
-  counting messages of every kind, and it never changes a shot of another job. No message alters a
-  shot's readings or station, or brings a void shot back. VOID and RENAME cover a USE in the same way,
-  and FIXPOLE and FIXREF never change one.
-- **Refusals.** A line that's been read is refused exactly when it's a REF or a correction that
-  NOTES.md rules out. After any line is refused, neither the table nor the upload is written. Which
-  lines can be read, which are comments, and noticing an unended one are only tested.
-- **Files.** No file but the upload is written, and not before it's been checked for a stream or the
-  table. Recognizing those is only tested.
+- **Message numbers.** Every break is found once, with its line and its two numbers, and an unbroken
+  stream has none.
+- **Corrections.** A correction makes its change to every shot from its first to its last, adds its
+  line to them, and changes no other shot and no setting in force. It reaches at most 9,999 message
+  numbers back, and never changes a shot of another job. No message alters a shot's readings or
+  station, or brings a void shot back. VOID and RENAME cover a USE as they do a shot, and FIXPOLE and
+  FIXREF never change one.
+- **Refusals.** A readable line is refused exactly when it's a REF or a correction that NOTES.md rules
+  out, or a FIXREF across a move. After any line is refused, no table, register or upload is written.
+  Telling which lines are readable, are comments or have no ending is only tested.
+- **Files.** No file but the upload is written, and only after a check on the file that it would
+  replace. What that check refuses is only tested: a file with a readable line of a stream, or the one
+  that this run prints straight into. **Any other file is replaced,** even a table or a register that
+  was saved earlier, or through a pipe.
 - **Placing.** A shot gets coordinates exactly when it has a station, a direction and a distance, and
-  isn't void. It gets a height exactly when it also has all three heights. The trigonometry and the
-  rounding are only tested.
-- **Repeats.** Of any two shots with one number, the one that got it later is marked as a repeat and
-  given a warning. No number is chosen for the upload twice, the position that's chosen is that of the
-  corner that had it first, and every placed corner that isn't a repeat is chosen.
+  isn't void. It gets a height exactly when it also has the heights of the station, the instrument and
+  the pole. That the east, north and height are the right figures is only tested.
+- **Repeats.** Of two shots that have one number and aren't void, the one that got it later is marked
+  as a repeat and given a warning. The upload is given every placed shot that isn't a repeat, and no
+  number twice. Each number has the position of the corner that had it first.
 - **Shared corners.** A USE that isn't void has the position of the corner that holds its number, and
-  is unplaced only if there's none, or that one is unplaced. The very same position is chosen for the
-  upload under that number. A USE is never a repeat, and is never chosen itself.
-- **Outlines.** A corner's outline is `closed` only if it lies between its plot's BEGIN and a CLOSE,
-  and the corners there that aren't void are all placed or shared, and have three different point
-  numbers. That every such outline is `closed` or `crossed` is only tested, as are the corners' places
-  and the warnings.
-- **Boundaries.** If the register calls an outline `closed`, no two sides of its boundary share any
-  point but the corner where one follows the other. No other outline has an area. Which corners make
-  up the boundary, that a `crossed` one really crosses or touches itself, that a `closed` one encloses
-  some area, and that the table agrees with the register are only tested.
+  is unplaced only if there's no such corner, or that corner is unplaced. The upload is given the very
+  same position for that number. A USE is never a repeat, and adds nothing to the upload.
+- **Outlines in the table.** A row says `closed` only if it lies between its plot's BEGIN and a CLOSE.
+  Leaving out void ones, the corners there are all placed or shared, and have at least three different
+  point numbers. These are only tested: that every such outline is `closed` or `crossed`, the numbers
+  in the `corner` column, the warnings about outlines, and that the table and the register agree.
+- **Boundaries in the register.** If an outline is `closed`, no two sides of its boundary share any
+  point but the corner where one follows the other. No other outline has an area. These are only
+  tested: which corners make up the boundary, that a `crossed` one really crosses or touches itself,
+  and that a `closed` one encloses some area.
 - **Areas.** An area is the exact one from the corners' coordinates, to the nearest hundredth with
   halves to even. It's the same from any starting corner, in either direction, and anywhere on the
-  grid. A side's length is right to the nearest millimetre. Listing the sides, adding them up and
-  printing these figures are only tested.
-- **One plot.** Given the BEGINs and CLOSEs that were noted, `--only` chooses just the lines described
-  above. A name is refused exactly when none of those BEGINs has it, and then nothing is written. The
-  table and the register have a row for each corner or outline on those lines, in order, and no other.
-  From the same corners and outlines, a row's text is the same as without the option. Every warning on
-  those lines is kept for printing, as is every break's, and no other. The warnings' order, the exit
-  code and that the upload stays the same are only tested.
-
-The proofs stop there. Noting each BEGIN and CLOSE and where it comes, passing each stage's results to
-the next, and writing the cells of the table and the register, the warnings and the upload are only
-tested, and so is the rule that the upload matches the table.
+  grid. A side's length is right to the nearest millimetre. Listing the sides and adding them up are
+  only tested.
+- **One plot.** `--only` picks just the plot's lines, as "Just one plot" describes them. A name is
+  refused exactly when no BEGIN has it, and then nothing is written. Each corner or outline on those
+  lines has its row, in order, and no other does. Picking a row doesn't change its text. Every warning
+  on those lines is kept for printing, as is every break's, and no other. That the option changes no
+  corner, no outline and nothing in the upload is only tested.
 
 The tests compare every column, warning, exit code and upload with a slow model, on generated days,
 both whole and a plot at a time. The days have every kind of message, every unit, corrections that have
