@@ -12,7 +12,7 @@ pub data Corner {
 // Something that the team should look at, though the output is still written.
 pub data Warning { line: Size, text: Text }
 
-spec fn is_named(shot: Shot, point: Str) -> Bool {
+pub spec fn is_named(shot: Shot, point: Str) -> Bool {
   not shot.is_void and shot.reading is not none and shot.point.value == point
 }
 

@@ -1239,3 +1239,28 @@ test "a village of plots agrees with the model" (seed: u64, between: [Step?; 5])
 
   with_tool(() => check_against_model(days.from_steps(steps)))
 }
+
+type Stone = Int where 0 <= it < 8
+type Pick = Int where 0 <= it < 20
+type Fieldwork = begin(Name) | close | shoot(Stone) | use(Name) | void(Pick) | rename(Pick, Name)
+
+// These days have only what decides which numbers a plot has, and a VOID strikes out just one row.
+test "plots that lose and regain their numbers agree with the model" (
+  seed: u64,
+  work: [Fieldwork; 16],
+) with scenarios {
+  var rng = random.new(seed), steps = setting_up() + [:begin(:seven)]
+  for stone in 0..3 { steps.push(shot_of(stone, edit rng)) }
+  for item in work {
+    steps.push(match item {
+      :begin(plot) => :begin(plot)
+      :close => :close
+      :shoot(stone) => shot_of(stone, edit rng)
+      :use(point) => :use(point)
+      :void(pick) => :fix(:void, pick, pick)
+      :rename(pick, point) => :fix(:rename(point), pick, pick)
+    })
+  }
+
+  with_tool(() => check_against_model(days.from_steps(steps)))
+}

@@ -300,6 +300,14 @@ fn Row.plot_cells(self, day: [Line], rows: [Row]) -> Text? {
   "{outline.plot.spelling},{(try outline.corners.find(@at)) + 1},{outline.state}"
 }
 
+// Gives the plot that has lost this row's number to a VOID.
+fn Row.left_out_of(self, day: [Line], rows: [Row]) -> Name? {
+  if not @is_void or @is_use or @rivals(rows).is_empty() { return none }
+  outline = try outline_from(day, rows, try latest(day, @at, is_plot_code))
+  if rows.any(row => outline.corners.has(row.at) and row.point == @point) { return none }
+  outline.plot
+}
+
 fn in_metres(count: Int) -> Text { (F64(count) / 1000.0).to_fixed(3) }
 fn line_of(at: Int?) -> Text { at.map(known => "{known + 1}") else "" }
 
@@ -358,6 +366,11 @@ fn warnings(day: [Line], rows: [Row], at: Int, only: Name?) -> List<Text> {
     if row.lack is some(lack) { texts.push("point {point} is unplaced: {lack}") }
     if row.is_use and not row.is_void and row.plot_cells(day, rows) is none {
       texts.push("point {point} is used outside any outline")
+    }
+
+    if row.left_out_of(day, rows) is some(plot) {
+      why = "this shot is void, but another has its number"
+      texts.push("point {point} is left out of plot {plot.spelling}: {why}")
     }
 
     if not row.is_use and row.repeats(rows) is some(first) {

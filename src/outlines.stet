@@ -3,7 +3,7 @@
 import ./boundaries
 import ./corners { Corner, Warning }
 import ./polygons { Point }
-import ./survey { PlotMarker }
+import ./survey { PlotMarker, Shot }
 
 // An incomplete outline was closed, but its corners don't give the plot's shape. Nor do those of a
 // crossed one, whose boundary crosses or touches itself.
@@ -194,4 +194,25 @@ pub fn follow(markers: [PlotMarker], found: [Corner]) -> Outlines {
   }
 
   outlines
+}
+
+// The index after the last shot of the outline that `markers[i]` begins.
+spec fn outline_end(markers: [PlotMarker], i: Int, shot_count: Int) -> Int {
+  markers.get(i + 1)?.shots_before else shot_count
+}
+
+// If a stone was shot for a plot, and some corner still holds its number, then either the outline
+// still has that number or the shot is warned of.
+pub proof fn no_corner_is_silently_lost(markers: [PlotMarker], shots: [Shot], i: Size, at: Size) {
+  require i < markers.size and markers[i].code is :begin(_)
+  require markers[i].shots_before <= at < outline_end(markers, i, shots.size) <= shots.size
+  require shots[at].reading is not none
+  require shots.any(holder => corners.is_named(holder, shots[at].point.value))
+
+  claim if corners.from_shots(shots) returns found and follow(markers, found) returns plots {
+    plots.warnings.any(warning => warning.line == shots[at].source.line)
+      or any kept in markers[i].shots_before..outline_end(markers, i, shots.size) {
+        not shots[kept].is_void and shots[kept].point.value == shots[at].point.value
+      }
+  }
 }
