@@ -26,6 +26,7 @@
 13. A boundary's area is the same from any starting corner, in either direction, anywhere on the grid.
 14. Every row that `--only` prints is exactly as it is without the option.
 15. No row or warning of the chosen plot is left out.
+16. A VOID never silently takes from a plot a shot corner whose number is still held.
 
 ## Other rules
 - A word's own unit wins over UNITS. `units_line` is the UNITS in force, whether or not it was used.
@@ -53,6 +54,8 @@
 - A BEGIN inside an outline leaves that outline open. A stray CLOSE or a plot name that's used again
   is a warning, and the two outlines stay apart.
 - A USE in an open outline isn't outside. One that's both unplaced and outside gets both warnings.
+- A void shot is "left out of plot" in an open outline too, and even if its number's holder is unplaced.
+  Another outline of the same name doesn't make up for it.
 - Check shots are left out of every boundary, even an open or incomplete one, and a USE can be one. An
   unplaced corner has no distance from another, so it matches none, and is listed in `points`.
 - Two corners of a boundary with the same east and north make it touch itself, even if they come in a

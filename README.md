@@ -143,10 +143,27 @@ An outline is judged after all corrections, and without its void shots. A, B, A 
 A, B, C, A is `closed`, unless its boundary makes it `crossed`.
 
 The upload has a line for each placed shot that isn't a repeat, with its east, north and height in
-millimetres. So the first corner keeps a repeated number. To settle a repeat, RENAME or VOID one of
-the two.
+millimetres. So the first corner keeps a repeated number. To settle a repeat, RENAME one of the two if
+they're different stones. If they're the same, VOID one, or put a USE in its place if a plot needs it.
 
     110001+007 81..10+01020000 82..10+02000000 83..10+00049700
+
+### Corners that are struck out
+A VOID takes a corner out of its outline, even if the stone is shot again after the CLOSE or in another
+plot. So a void shot in an outline gets a warning if, after all corrections, a corner holds its number
+and that outline has no other shot or USE of it that isn't void. A void USE gets none.
+
+    line 8: point C is left out of plot 12/3: this shot is void, but another has its number
+
+- **If it's the same stone,** put a USE in the shot's place, with the same message number:
+  `410008+USE 11....+C`. Take its VOID away too, or that strikes out the USE, with no warning. To leave
+  no gap in the message numbers, make the VOID a RENAME that changes nothing:
+  `410011+RENAME 42....+00000008 11....+C`.
+- **If the number now means another stone,** RENAME the void shot to a number that no corner has.
+
+There are two limits. **A stone that's shot again under a new number isn't noticed.** And **a distant
+check mark that's shot inside an outline is a corner,** so shoot it before the BEGIN or after the CLOSE,
+or VOID it.
 
 ### The boundary
 An outline's boundary joins its corners in order and returns to the first, using the table's east and
@@ -262,7 +279,10 @@ These are **proved**, except where they say otherwise:
 - **Outlines in the table.** A row says `closed` only if it lies between its plot's BEGIN and a CLOSE.
   Leaving out void ones, the corners there are all placed or shared, and have at least three different
   point numbers. These are only tested: that every such outline is `closed` or `crossed`, the numbers
-  in the `corner` column, the warnings about outlines, and that the table and the register agree.
+  in the `corner` column, the outlines' own warnings, and that the table and the register agree.
+- **Struck-out corners.** If a shot in an outline has a number that a corner still holds, then either
+  that outline has a shot or USE of the number that isn't void, or there's a warning for the shot's
+  line. What the warning says, and that no other VOID draws one, are only tested.
 - **Boundaries in the register.** If an outline is `closed`, no two sides of its boundary share any
   point but the corner where one follows the other. No other outline has an area. These are only
   tested: which corners make up the boundary, that a `crossed` one really crosses or touches itself,

@@ -6,7 +6,8 @@ import ./survey { Shot, Survey }
 pub data Corner {
   shot: read Shot,
   placement: Placement,
-  repeats_line: Size?,  // where another corner got this point number first
+  repeats_line: Size?,   // where another corner got this point number first
+  is_number_held: Bool,  // by this corner or any other
 }
 
 // Something that the team should look at, though the output is still written.
@@ -49,8 +50,15 @@ fn shared_from(holder: Shot) -> Placement {
 fn corner_for(shot: Shot, shots: [Shot], holders: Map<Text, Size>) -> Corner {
   from shot
 
-  var corner = Corner { shot, placement: placing.place(shot), repeats_line: none }
-  if not shot.is_void and holders.get(shot.point.value) is some(at) {
+  holder_at = holders.get(shot.point.value)
+  var corner = Corner {
+    shot,
+    placement: placing.place(shot),
+    repeats_line: none,
+    is_number_held: holder_at is not none,
+  }
+
+  if not shot.is_void and holder_at is some(at) {
     holder = shots[at]
     if shot.is_use() {
       corner.placement = shared_from(holder)
@@ -82,6 +90,10 @@ pub fn from_shots(shots: [Shot]) -> List<Corner> {
         and shots.any(
           other => is_named(other, shot.point.value) and other.point.line < shot.point.line
         ))
+  }
+
+  claim every i, shot in shots {
+    result[i].is_number_held == shots.any(other => is_named(other, shot.point.value))
   }
 
   // A USE shares the corner that holds its number, and no other.

@@ -1048,6 +1048,23 @@ test "a corner that's struck out and shot again after the CLOSE is warned of" wi
   })
 }
 
+test "README.md's two ways to mend a corner that's left out both clear the warning" with scenarios {
+  again = "110012+C 21....+20000000 22....+10000000 31....+00030000\n"
+  with_use = first_plot.replace(first_plot.lines()[7], "410008+USE 11....+C")
+  (input, points) = each(
+    ("{with_use}410011+RENAME 42....+00000008 11....+C\n{again}", "A B C D"),
+    (
+      "{first_plot}410011+VOID 42....+00000008\n{again}410013+RENAME 42....+00000008 11....+X\n",
+      "A B D",
+    ),
+  )
+  with_tool(() => {
+    run = run_command("- --plots", input: input)
+    expect streams.columns(run.stdout, "points") == [points]
+    expect run.stderr == "" and run.exit_code == 0
+  })
+}
+
 test "settling a repeat by a VOID is warned of, and settling it by a USE isn't" with scenarios {
   again = "110019+E 21....+00000000 22....+10000000 31....+00030000"
   input = neighbours + """

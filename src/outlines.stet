@@ -104,10 +104,72 @@ fn has_enough_corners(found: [Corner], indexes: [Size]) -> Bool {
   false
 }
 
+// Whether this shot's number is still held, though the outline from `start` to `end` has lost it.
+spec fn is_left_out(corner: Corner, found: [Corner], start: Int, end: Int) -> Bool {
+  corner.shot.reading is not none and corner.is_number_held and every at in start..end {
+    found.get(at) is some(row)
+      and (row.shot.is_void or row.shot.point.value != corner.shot.point.value)
+  }
+}
+
+spec fn warns_of_losses(warnings: [Warning], found: [Corner], start: Int, end: Int) -> Bool {
+  every at in start..end {
+    if found.get(at) is some(corner) and is_left_out(corner, found, start, end) {
+      warnings.any(warning => warning.line == corner.shot.source.line)
+    }
+  }
+}
+
+// The index after the last shot of the outline that `markers[i]` begins.
+spec fn outline_end(markers: [PlotMarker], i: Int, shot_count: Int) -> Int {
+  markers.get(i + 1)?.shots_before else shot_count
+}
+
+// The same for every outline that's begun by one of the first `count` markers.
+spec fn warns_of_all_losses(
+  warnings: [Warning],
+  markers: [PlotMarker],
+  found: [Corner],
+  count: Int,
+) -> Bool {
+  every i in 0..count {
+    if markers.get(i) is some(marker) and marker.code is :begin(_) {
+      warns_of_losses(warnings, found, marker.shots_before, outline_end(markers, i, found.size))
+    }
+  }
+}
+
+fn left_out_warnings(found: [Corner], begun: Beginning, end: Size) -> List<Warning> {
+  claim warns_of_losses(result, found, begun.first_shot, end)
+
+  rows = found[begun.first_shot..end]
+  struck = rows.filter(row => row.shot.is_void and not row.shot.is_use() and row.is_number_held)
+  if struck.is_empty() { return [] }
+
+  var kept = Set<Text>()
+  for at, row in rows {
+    invariant every point in kept {
+      any i in begun.first_shot..begun.first_shot + at {
+        not found[i].shot.is_void and found[i].shot.point.value == point
+      }
+    }
+
+    if not row.shot.is_void { kept.add(row.shot.point.value) }
+  }
+
+  why = "this shot is void, but another has its number"
+  struck.filter(row => not kept.has(row.shot.point.value)).map(row => Warning {
+    line: row.shot.source.line,
+    text: "point {row.shot.point.value} is left out of plot {begun.plot}: {why}",
+  })
+}
+
 fn Outlines.add(edit self, found: [Corner], begun: Beginning, end: Size, is_closed: Bool) {
   claim @register.size == old @register.size + 1
     and @register[..old @register.size] == old @register
   claim @register.last() is some(outline) and is_simple_if_closed(outline, found)
+  claim every warning in old @warnings { @warnings.has(warning) }
+  claim warns_of_losses(@warnings, found, begun.first_shot, end)
   claim @members.size == old @members.size
   claim every at, member in @members {
     if member != (old @members)[at] and member is some(known) and known.state is :closed {
@@ -146,6 +208,7 @@ fn Outlines.add(edit self, found: [Corner], begun: Beginning, end: Size, is_clos
     state = :closed
   }
 
+  @warnings += left_out_warnings(found, begun, end)
   for before, at in indexes {
     @members[at] = Member { plot: begun.plot, ordinal: before + 1, state }
   }
@@ -160,6 +223,9 @@ pub fn follow(markers: [PlotMarker], found: [Corner]) -> Outlines {
   // Its boundary never crosses or touches itself.
   claim every outline in result.register { is_simple_if_closed(outline, found) }
 
+  // Whatever an outline has lost to a VOID is warned of.
+  claim warns_of_all_losses(result.warnings, markers, found, markers.size)
+
   var outlines = Outlines { members: List.filled(found.size, none) }
   var current: Beginning? = none, first_lines = Map<Text, Size>()
   for at, marker in markers {
@@ -168,6 +234,9 @@ pub fn follow(markers: [PlotMarker], found: [Corner]) -> Outlines {
         and markers[at - 1].code == :begin(begun.plot)
         and markers[at - 1].shots_before == begun.first_shot
     }
+
+    invariant if current is none { at == 0 or markers[at - 1].code is :close }
+    invariant warns_of_all_losses(outlines.warnings, markers, found, at - 1)
 
     if current.take() is some(begun) {
       outlines.add(found, begun, marker.shots_before, is_closed: marker.code is :close)
@@ -187,6 +256,8 @@ pub fn follow(markers: [PlotMarker], found: [Corner]) -> Outlines {
   if current is some(begun) { outlines.add(found, begun, found.size, is_closed: false) }
 
   for at, corner in found {
+    invariant warns_of_all_losses(outlines.warnings, markers, found, markers.size)
+
     shot = corner.shot
     if shot.is_use() and not shot.is_void and outlines.members[at] is none {
       outlines.warn(shot.source.line, "point {shot.point.value} is used outside any outline")
@@ -194,11 +265,6 @@ pub fn follow(markers: [PlotMarker], found: [Corner]) -> Outlines {
   }
 
   outlines
-}
-
-// The index after the last shot of the outline that `markers[i]` begins.
-spec fn outline_end(markers: [PlotMarker], i: Int, shot_count: Int) -> Int {
-  markers.get(i + 1)?.shots_before else shot_count
 }
 
 // If a stone was shot for a plot, and some corner still holds its number, then either the outline
