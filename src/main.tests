@@ -1,5 +1,7 @@
 import random
-import server/scenarios { CommandResult, check_all_or_nothing, read_file, run_command, write_file }
+import server/scenarios {
+  CommandResult, check_all_or_nothing, read_file, read_file_bytes, run_command, write_file,
+}
 import ./days { Angle, Direction, Length, Line, Name, NearZero, Place, Sight, Step, Units }
 import ./model
 import ./streams {
@@ -277,6 +279,33 @@ test "the upload replaces no file that has a message in it" (
       expect run
         == CommandResult { exit_code: 2, stderr: "survey: the upload would overwrite a stream\n" }
     }
+  })
+}
+
+const not_an_upload = CommandResult {
+  exit_code: 2,
+  stderr: "survey: the upload would overwrite a file that isn't an earlier upload\n",
+}
+
+test "the upload doesn't replace a saved table or register" with scenarios {
+  options = each("", "--plots")
+  with_tool(() => {
+    saved = run_command("- {options}", input: neighbours).stdout
+    write_file("corners.csv", saved)
+    run = run_command("- --plots --upload corners.csv", input: neighbours)
+    expect read_file("corners.csv") == saved
+    expect run == not_an_upload
+  })
+}
+
+fn in_utf16(ascii: [u8]) -> List<u8> { concat([[0xff, 0xfe], ascii.flat_map(byte => [byte, 0])]) }
+
+test "the upload doesn't replace a stream that was saved as UTF-16" with scenarios {
+  with_tool(() => {
+    write_file("day.gsi", in_utf16(neighbours))
+    run = run_command("- --upload day.gsi", input: neighbours)
+    expect read_file_bytes("day.gsi") == in_utf16(neighbours)
+    expect run == not_an_upload
   })
 }
 

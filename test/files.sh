@@ -41,6 +41,21 @@ for name in corners.csv "$PWD/corners.csv" link.csv /dev/stdout; do
 done
 "$PROGRAM" day.gsi --upload up.gsi > corners.csv
 
+# Nor the warnings, even if their file is still empty or holds an earlier upload.
+ln -s warnings.txt link.txt
+for name in warnings.txt "$PWD/warnings.txt" link.txt /dev/stderr /dev/fd/2; do
+  expect_exit 2 sh -c '"$PROGRAM" day.gsi --upload "$1" 2> warnings.txt' - "$name" > corners.csv
+  echo 'survey: the upload would overwrite the warnings' | cmp - warnings.txt
+  [ ! -s corners.csv ]
+  cp up.gsi warnings.txt
+  expect_exit 2 sh -c '"$PROGRAM" day.gsi --upload "$1" 2>> warnings.txt' - "$name"
+  head -n 1 warnings.txt | cmp - up.gsi
+done
+
+# A device or a pipe is written as it is.
+"$PROGRAM" day.gsi --upload /dev/null > /dev/null 2>&1
+"$PROGRAM" day.gsi --upload /dev/stderr 2>&1 > /dev/null | cmp - up.gsi
+
 [ ! -c /dev/full ] || expect_exit 3 "$PROGRAM" day.gsi > /dev/full
 
 # This table is larger than a pipe holds, so its reader is gone before it ends.
