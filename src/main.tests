@@ -2,11 +2,13 @@ import random
 import server/scenarios {
   CommandResult, check_all_or_nothing, read_file, read_file_bytes, run_command, write_file,
 }
-import ./days { Angle, Direction, Length, Line, Name, NearZero, Place, Sight, Step, Units }
+import ./days { Angle, Direction, Length, Line, Name, NearZero, Place, Sight, Small, Step, Units }
 import ./model
+import ./placing { Coordinate, Position }
 import ./streams {
   begin, close, correction, metres, numbered, pole, reference, shot, station, stream, use,
 }
+import ./words { Index }
 
 const header = "point,east,north,height,status,plot,corner,outline,repeats_line,line,"
   + "units_line,station_line,reference_line,pole_line,correction_lines,message\n"
@@ -17,6 +19,8 @@ const advice =
   "survey: nothing was written. Mend each line above, or put # before one that no shot needs\n"
 
 const break_advice = "check for lost or resent lines, or a new job\n"
+
+const earlier_upload = "110001+007 81..10+01020000 82..10+02000000 83..10+00049700\r\n"
 
 fn with_tool(scene: fn()) { scenarios.run(main, autostart: false, scene) }
 fn decode(messages: [Text]) -> CommandResult { run_command("-", input: stream(messages)) }
@@ -243,9 +247,9 @@ test "a refused run leaves the stream and an earlier upload alone" with scenario
       == CommandResult { exit_code: 2, stderr: "survey: the upload would overwrite a stream\n" }
     expect read_file("day.gsi") == day
 
-    write_file("up.gsi", "old")
+    write_file("up.gsi", earlier_upload)
     expect run_command("- --upload up.gsi", input: day + "noise").exit_code == 2
-    expect read_file("up.gsi") == "old"
+    expect read_file("up.gsi") == earlier_upload
     expect run_command("day.gsi --upload absent/up.gsi").exit_code == 3
   })
 }
@@ -309,6 +313,76 @@ test "the upload doesn't replace a stream that was saved as UTF-16" with scenari
   })
 }
 
+type FileLine = stake(Name, east: Int, north: i32, height: i32?) | blank(Small)
+
+// Each of these makes a line that no upload has.
+type Foreign =
+  | message(Step)
+  | extra_word(Index)
+  | row(Name)
+  | remark(List<u8>)
+  | lone_byte(u8)
+  | utf16
+
+fn file_line(line: FileLine) -> Text {
+  match line {
+    :stake(name, east, north, height) => {
+      position = Position {
+        east: Coordinate.units(east % 3_000_000_000_000),
+        north: Coordinate.units(north),
+        height: height.map(known => Coordinate.units(known)),
+      }
+
+      upload.encode([upload.Stake { point: name.spelling, position }]).trim()
+    }
+    :blank(size) => " \t ".first_bytes(size % 4)
+  }
+}
+
+fn foreign_line(kind: Foreign) -> List<u8> {
+  stake = "110001+7 81..10+00000001 82..10+00000002 83..10+00000003"
+  match kind {
+    :message(step) => copy days.message(days.from_steps([step]), 0).bytes
+    :extra_word(index) => concat([stake, " {index.zero_pad(2)}....+00000000"])
+    :row(name) => concat(["{name.spelling},1000.000,2030.000"])
+    :remark(bytes) => concat([stake, " #", bytes])
+    :lone_byte(byte) => [if byte.is_space() { 0 } else { byte }]
+    :utf16 => in_utf16(stake)
+  }
+}
+
+test "the upload replaces a file just when it's empty or an earlier upload" (
+  lines: List<FileLine>,
+  foreign: (Foreign, Small)?,
+  has_last_ending: Bool,
+) with scenarios {
+  (start, ending) = each(("", "\r\n"), ("\u{feff}", "\n"), ("", "\r"))
+  var parts = lines.map(line => file_line(line).into_bytes())
+  if foreign is some((kind, at)) { parts.insert(at % (parts.size + 1), foreign_line(kind)) }
+  contents = concat([start, parts.join(ending), if has_last_ending { ending } else { "" }])
+  with_tool(() => {
+    write_file("up.gsi", contents)
+    run = run_command("- --upload up.gsi", input: stream([station(0, 0), reference(0), shot("7")]))
+    if foreign is none {
+      expect read_file("up.gsi") == "110001+7 81..10+00000000 82..10+00010000\r\n"
+      expect run.exit_code == 0
+    } else {
+      expect read_file_bytes("up.gsi") == contents
+      expect run == not_an_upload
+    }
+  })
+}
+
+test "the upload doesn't replace a file that it can't read" with scenarios {
+  with_tool(() => {
+    write_file("up.gsi", earlier_upload)
+    scenarios.main_host().edit_disk(disk => { disk.denied = ["up.gsi"] })
+    run = run_command("- --upload up.gsi", input: neighbours)
+    expect run.exit_code == 2 and run.stdout == ""
+    expect run.stderr.contains("overwrite")
+  })
+}
+
 test "the upload replaces an earlier upload" with scenarios {
   earlier = each(
     "110001+8 81..10+00000001 82..10-00000002 83..10+00000003\r\n",
@@ -324,7 +398,7 @@ test "the upload replaces an earlier upload" with scenarios {
 
 test "whatever fails, the upload is the old one or the new one" with scenarios {
   day = stream([station(0, 0), reference(0), shot("7")])
-  files: [(Str, [u8])] = [("day.gsi", day.bytes), ("up.gsi", "old")]
+  files: [(Str, [u8])] = [("day.gsi", day.bytes), ("up.gsi", earlier_upload)]
   scenarios.run(
     main,
     autostart: false,
@@ -1143,7 +1217,7 @@ test "a VOID that takes no held number's shot from a plot isn't warned of" with 
 
     """
   with_tool(() => {
-    write_file("upload.gsi", "110001+007 81..10+01020000 82..10+02000000 83..10+00049700\r\n")
+    write_file("upload.gsi", earlier_upload)
     expect run_command("- --plots --upload upload.gsi", input: input) == CommandResult {
       stdout: "{register_header}12/3,closed,2400.00,200.000,A B C D,50.000 50.000 50.000 50.000,6\n",
     }
@@ -1195,13 +1269,13 @@ fn check_output(run: CommandResult, register: Str, output: model.Output?) {
 }
 
 fn check_one_plot(day: [Line], plot: Name) {
-  write_file("up.gsi", "old")
+  write_file("up.gsi", earlier_upload)
   run = run_command("- --only {plot.spelling} --upload up.gsi", input: days.stream(day))
   expected = model.output(day, plot)
   if expected is not none and not day.any(line => line.step == :begin(plot)) {
     stderr = "survey: the stream has no plot named {plot.spelling}\n"
     expect run == CommandResult { exit_code: 2, stderr }
-    expect read_file("up.gsi") == "old"
+    expect read_file("up.gsi") == earlier_upload
     return
   }
 
