@@ -27,6 +27,7 @@
 14. Every row that `--only` prints is exactly as it is without the option.
 15. No row or warning of the chosen plot is left out.
 16. A VOID never silently takes from a plot a shot corner whose number is still held.
+17. An upload never replaces a file's contents unless they're an earlier upload.
 
 ## Other rules
 - A word's own unit wins over UNITS. `units_line` is the UNITS in force, whether or not it was used.
@@ -63,9 +64,10 @@
 - Enclosing no area goes by the exact area, so a closed sliver's may be printed as 0.00.
 - Warnings come in line order, and a break's is first on its line. A refused stream lists only its
   refusals.
-- A stream with no shots is refused, even if it has a USE. So is an upload that would overwrite the
-  table, the register or any day's stream: a file with a readable line that has a word other than 11
-  and 81–83.
+- A stream with no shots is refused, even if it has a USE.
+- A line of an earlier upload is readable if it splits into words, with a message number in the first.
+  Its values aren't looked at, and it needs no ending. A `#` comment isn't readable, so its file is
+  spared, and so is a file that can't be read at all.
 - With `--only`, a warning goes by the line that it's printed with. So a later shot that repeats one of
   the plot's numbers isn't warned of, and nor is a second CLOSE.
 - If no plot has the name and the upload would be refused too, "no plot" is the reason given.

@@ -148,6 +148,15 @@ they're different stones. If they're the same, VOID one, or put a USE in its pla
 
     110001+007 81..10+01020000 82..10+02000000 83..10+00049700
 
+### What the upload may replace
+`--upload` replaces an ordinary file only if it's empty or an earlier upload: every line that isn't
+blank is readable, and has only words 11 and 81–83. It never replaces the file that this run's output or
+warnings go straight into. Otherwise it says what it would overwrite, exits with 2 and writes nothing.
+A device or a pipe is written without these checks.
+
+**A pipeline's output file isn't recognised while it's still empty.** So
+`--upload c.csv | cut -d, -f1-8 > c.csv` isn't refused, and can leave no table.
+
 ### Corners that are struck out
 A VOID takes a corner out of its outline, even if the stone is shot again after the CLOSE or in another
 plot. So a void shot in an outline gets a warning if, after all corrections, a corner holds its number
@@ -264,9 +273,7 @@ These are **proved**, except where they say otherwise:
   out, or a FIXREF across a move. After any line is refused, no table, register or upload is written.
   Telling which lines are readable, are comments or have no ending is only tested.
 - **Files.** No file but the upload is written, and only after a check on the file that it would
-  replace. What that check refuses is only tested: a file with a readable line of a stream, or the one
-  that this run prints straight into. **Any other file is replaced,** even a table or a register that
-  was saved earlier, or through a pipe.
+  replace. What that check refuses is only tested, on generated files and on real ones.
 - **Placing.** A shot gets coordinates exactly when it has a station, a direction and a distance, and
   isn't void. It gets a height exactly when it also has the heights of the station, the instrument and
   the pole. That the east, north and height are the right figures is only tested.

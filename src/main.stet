@@ -23,11 +23,12 @@ const exit_with_warnings = 1
 const exit_refused = 2
 const exit_output_lost = 3
 
-table Refused  | message: LogLine {
-  bad_messages | "nothing was written. Mend each line above, or put # before one that no shot needs"
-  no_shots     | "the stream has no shots"
-  onto_stream  | "the upload would overwrite a stream"
-  onto_table   | "the upload would overwrite the table"
+table Refused   | message: LogLine {
+  bad_messages  | "nothing was written. Mend each line above, or put # before one that no shot needs"
+  no_shots      | "the stream has no shots"
+  onto_table    | "the upload would overwrite the table"
+  onto_warnings | "the upload would overwrite the warnings"
+  onto_other    | "the upload would overwrite a file that isn't an earlier upload"
 }
 
 Refused is Shown {
@@ -102,11 +103,11 @@ fn warnings_to_print(
 fn check_upload_target(path: Path) {
   if io.stat(path)?.kind is not some(:file) { return }
   if io.is_same_file(path, "/dev/stdout") { fail Refused.onto_table }
+  if io.is_same_file(path, "/dev/stderr") { fail Refused.onto_warnings }
 
-  // A stream may be the only record of a day's work. Go by what the file holds, since it may be
-  // another day's, or have reached us through a pipe.
+  // Any other file may be the only record of a day's work, but an upload can be made again.
   contents = with_plain_line_endings(io.read(path))
-  if contents.split('\n').any(line => upload.is_stream_line(line)) { fail Refused.onto_stream }
+  if not contents.split('\n').all(line => upload.could_contain(line)) { fail Refused.onto_other }
 }
 
 fn main() -> u8 {
@@ -134,7 +135,13 @@ fn main() -> u8 {
 
   shown = Selection(job, options.only) catch e { return io.report(exit_refused, "survey: {e}") }
   if options.upload is some(target) {
-    check_upload_target(target.path()) catch e { return io.report(exit_refused, "survey: {e}") }
+    check_upload_target(target.path()) catch e {
+      return match e {
+        Refused(why) => io.report(exit_refused, "survey: {why}")
+        io.Error(why) =>
+          io.report(exit_refused, "survey: can't tell what the upload would overwrite: {why}")
+      }
+    }
   }
 
   found = corners.from_shots(job.shots)

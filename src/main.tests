@@ -243,8 +243,7 @@ test "a refused run leaves the stream and an earlier upload alone" with scenario
   with_tool(() => {
     day = stream([station(0, 0), reference(0), shot("7")])
     write_file("day.gsi", day)
-    expect run_command("day.gsi --upload ./day.gsi")
-      == CommandResult { exit_code: 2, stderr: "survey: the upload would overwrite a stream\n" }
+    expect run_command("day.gsi --upload ./day.gsi") == not_an_upload
     expect read_file("day.gsi") == day
 
     write_file("up.gsi", earlier_upload)
@@ -276,12 +275,11 @@ test "the upload replaces no file that has a message in it" (
     write_file("other.gsi", other_day)
     input = stream([station(0, 0), reference(0), shot("7")])
     run = run_command("- --upload other.gsi", input: input)
-    if steps.all(step => step is :comment(_)) {
+    if steps.is_empty() and not has_damaged_line {
       expect run.exit_code == 0
     } else {
       expect read_file("other.gsi") == other_day
-      expect run
-        == CommandResult { exit_code: 2, stderr: "survey: the upload would overwrite a stream\n" }
+      expect run == not_an_upload
     }
   })
 }
@@ -378,8 +376,10 @@ test "the upload doesn't replace a file that it can't read" with scenarios {
     write_file("up.gsi", earlier_upload)
     scenarios.main_host().edit_disk(disk => { disk.denied = ["up.gsi"] })
     run = run_command("- --upload up.gsi", input: neighbours)
-    expect run.exit_code == 2 and run.stdout == ""
-    expect run.stderr.contains("overwrite")
+    expect run == CommandResult {
+      exit_code: 2,
+      stderr: "survey: can't tell what the upload would overwrite: \"up.gsi\": access is denied\n",
+    }
   })
 }
 

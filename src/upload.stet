@@ -110,9 +110,10 @@ pub fn encode(wanted: [Stake]) -> Text {
   text
 }
 
-// Whether this is a line of words that no upload has, as every message of a stream is.
-pub fn is_stream_line(bytes: [u8]) -> Bool {
+// Whether a line is blank, or is readable and has only the words that an upload has.
+pub fn could_contain(bytes: [u8]) -> Bool {
   text = bytes.trim().utf8() else return false
+  if text.is_empty() { return true }
   block = words.read_block(text) catch _ { return false }
-  block.words.any(word => not [point_word, east_word, north_word, height_word].has(word.index))
+  block.words.all(word => [point_word, east_word, north_word, height_word].has(word.index))
 }
