@@ -974,11 +974,14 @@ const beside_an_incomplete_plot = """
 
 fn table_of(rows: [Text]) -> Text { header + rows.map(row => "{row}\n").join("") }
 
-test "one plot is shown without the trouble in the rest of the day" with scenarios {
+test "one plot is shown with only the trouble that bears on it" with scenarios {
   input = beside_an_incomplete_plot
     + "110015+A 21....+30000000 22....+10000000 31....+00005000\n410016+CLOSE\n"
   with_tool(() => {
     expect run_command("- --only 12/4", input: input) == CommandResult {
+      exit_code: 1,
+      stderr: "line 15: point A repeats the number from line 6, which keeps it\n"
+        + "line 16: there's no open plot to close\n",
       stdout: table_of([
         "B,1040.000,2000.000,49.700,shared,12/4,1,closed,7,11,,,,,,410011+USE 11....+B",
         "A,1000.000,2030.000,49.700,shared,12/4,2,closed,6,12,,,,,,410012+USE 11....+A",
@@ -1224,6 +1227,50 @@ test "a VOID that takes no held number's shot from a plot isn't warned of" with 
 
     expect read_file("upload.gsi")?.lines().map(line => line.cut(' ').0)
       == ["110001+X", "110002+A", "110003+B", "110004+C", "110005+D"]
+  })
+}
+
+test "a stray shot that took one of the chosen plot's numbers is warned of" with scenarios {
+  input = """
+    410001+UNITS 42....+M 43....+GON
+    110002+S1 84....+01000000 85....+02000000 86....+00050000 88....+00001500
+    410003+REF 21....+00000000 44....+00000000
+    410004+POLE 87....+00001800
+    110005+A 21....+35000000 22....+10000000 31....+00090000
+    410006+BEGIN 42....+12/3
+    110007+A 21....+00000000 22....+10000000 31....+00030000
+    110008+B 21....+10000000 22....+10000000 31....+00040000
+    110009+C 21....+20000000 22....+10000000 31....+00030000
+    110010+D 21....+30000000 22....+10000000 31....+00040000
+    410011+CLOSE
+    410012+BEGIN 42....+12/4
+    410013+USE 11....+B
+    410014+USE 11....+A
+    110015+S2 84....+01040000 85....+02000000 86....+00050000 88....+00001500
+    110016+E 21....+00000000 22....+10000000 31....+00030000
+    410017+REF 21....+00000000 44....+00000000
+    410018+CLOSE
+
+    """
+  with_tool(() => {
+    expect run_command("- --plots --only 12/4", input: input) == CommandResult {
+      exit_code: 1,
+      stdout: "{register_header}12/4,closed,1554.60,260.582,B A E,121.619 108.963 30.000,12\n",
+      stderr: "line 7: point A repeats the number from line 5, which keeps it\n",
+    }
+  })
+}
+
+test "a stray CLOSE is warned of with the plot that may have been closed too soon" with scenarios {
+  input = "{neighbours}110018+F 21....+10000000 22....+10000000 31....+00030000\n410019+CLOSE\n"
+  with_tool(() => {
+    expect run_command("- --plots --only 12/4", input: input) == CommandResult {
+      exit_code: 1,
+      stdout: "{register_header}12/4,closed,600.00,120.000,B A E,50.000 40.000 30.000,11\n",
+      stderr: "line 19: there's no open plot to close\n",
+    }
+
+    expect run_command("- --only 12/3", input: input).exit_code == 0
   })
 }
 
