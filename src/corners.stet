@@ -121,20 +121,27 @@ pub fn from_shots(shots: [Shot]) -> List<Corner> {
   shots.map(shot => corner_for(shot, shots, holders))
 }
 
+pub fn repeat_warning(shot: Shot, first_line: Size) -> Warning {
+  Warning {
+    line: shot.source.line,
+    text: "point {shot.point.value} repeats the number from line {first_line}, which keeps it",
+  }
+}
+
 pub fn Corner.warnings(self) -> List<Warning> {
   claim result.is_empty() == (@placement is not :unplaced(_) and @repeats_line is none)
 
   // Neither warning hides the other.
   claim if @placement is :unplaced(_) and @repeats_line is not none { result.size == 2 }
 
-  point = @shot.point.value
-  var texts = List<Text>()
-  if @placement is :unplaced(lack) { texts.push("point {point} is unplaced: {lack.message}") }
-  if @repeats_line is some(line) {
-    texts.push("point {point} repeats the number from line {line}, which keeps it")
+  var warnings = List<Warning>()
+  if @placement is :unplaced(lack) {
+    text = "point {@shot.point.value} is unplaced: {lack.message}"
+    warnings.push(Warning { line: @shot.source.line, text })
   }
 
-  texts.map(text => Warning { line: @shot.source.line, text })
+  if @repeats_line is some(line) { warnings.push(repeat_warning(@shot, line)) }
+  warnings
 }
 
 // Of any two corners that have one number, at least one is marked as a repeat, and so is warned of.

@@ -1,7 +1,7 @@
 import cli
 import io
-import ./corners { Warning }
-import ./outlines
+import ./corners { Corner, Warning }
+import ./outlines { Outlines }
 import ./report
 import ./selection { Selection }
 import ./survey { Break, Survey }
@@ -100,6 +100,22 @@ fn warnings_to_print(
   warnings
 }
 
+fn warnings_for(found: [Corner], plots: Outlines, shown: Selection) -> List<Warning> {
+  // A repeat of a number that the plot uses is never hidden, wherever it was shot.
+  claim every repeat in found {
+    point = repeat.shot.point.value
+    if repeat.repeats_line is some(first)
+        and shown.job.shots.any(
+          row => row.point.value == point and not row.is_void and shown.has(row.source.line)
+        ) {
+      result.has(corners.repeat_warning(repeat.shot, first))
+    }
+  }
+
+  others = found.flat_map(corner => corner.warnings()) + plots.warnings
+  warnings_to_print(shown.job.breaks, others, shown)
+}
+
 fn check_upload_target(path: Path) {
   if io.stat(path)?.kind is not some(:file) { return }
   if io.is_same_file(path, "/dev/stdout") { fail Refused.onto_table }
@@ -148,8 +164,7 @@ fn main() -> u8 {
   plots = outlines.follow(job.plot_markers, found)
 
   // The warnings go first, so that they're seen even if the table's reader goes away.
-  others = found.flat_map(corner => corner.warnings()) + plots.warnings
-  warnings = warnings_to_print(job.breaks, others, shown)
+  warnings = warnings_for(found, plots, shown)
   for warning in warnings { io.print_error("line {warning.line}: {warning.text}") }
 
   if options.upload is some(target) {

@@ -351,6 +351,14 @@ fn is_shown(day: [Line], at: Int, only: Name?) -> Bool {
   day[start].step == :begin(plot) and not day[start..at].any(line => line.step is :close)
 }
 
+fn is_number_shown(day: [Line], rows: [Row], point: Name, only: Name?) -> Bool {
+  rows.any(row => row.point == point and not row.is_void and is_shown(day, row.at, only))
+}
+
+fn follows_shown_plot(day: [Line], at: Int, only: Name?) -> Bool {
+  is_shown(day, latest(day, at, step => step is :begin(_)) else at, only)
+}
+
 fn warnings(day: [Line], rows: [Row], at: Int, only: Name?) -> List<Text> {
   var texts = List<Text>()
   if number_step(day, at) is some((before, number))
@@ -360,8 +368,8 @@ fn warnings(day: [Line], rows: [Row], at: Int, only: Name?) -> List<Text> {
     texts.push("message {number} follows message {before}: {advice}")
   }
 
-  if not is_shown(day, at, only) { return texts }
-  if rows.first_where(row => row.at == at) is some(row) {
+  row_here = rows.first_where(row => row.at == at)
+  if is_shown(day, at, only) and row_here is some(row) {
     point = row.point.spelling
     if row.lack is some(lack) { texts.push("point {point} is unplaced: {lack}") }
     if row.is_use and not row.is_void and row.plot_cells(day, rows) is none {
@@ -372,13 +380,17 @@ fn warnings(day: [Line], rows: [Row], at: Int, only: Name?) -> List<Text> {
       why = "this shot is void, but another has its number"
       texts.push("point {point} is left out of plot {plot.spelling}: {why}")
     }
-
-    if not row.is_use and row.repeats(rows) is some(first) {
-      texts.push("point {point} repeats the number from line {first + 1}, which keeps it")
-    }
   }
 
-  if outline_from(day, rows, at) is some(outline) {
+  if row_here is some(row)
+      and not row.is_use
+      and row.repeats(rows) is some(first)
+      and is_number_shown(day, rows, row.point, only) {
+    point = row.point.spelling
+    texts.push("point {point} repeats the number from line {first + 1}, which keeps it")
+  }
+
+  if is_shown(day, at, only) and outline_from(day, rows, at) is some(outline) {
     plot = outline.plot.spelling
     if day[..at].find_where(line => line.step == :begin(outline.plot)) is some(first) {
       texts.push("plot {plot} repeats the name from line {first + 1}")
@@ -388,6 +400,7 @@ fn warnings(day: [Line], rows: [Row], at: Int, only: Name?) -> List<Text> {
   }
 
   if day[at].step is :close
+      and follows_shown_plot(day, at, only)
       and day[..at].last_where(line => is_plot_code(line.step))?.step is not some(:begin(_)) {
     texts.push("there's no open plot to close")
   }

@@ -2,7 +2,7 @@
 
 import ./survey { PlotMarker, Survey }
 
-pub type Selection { job: read Survey, plot: Text? }
+pub type Selection { pub readonly job: read Survey, plot: Text? }
 
 pub data NoPlot { name: Text }
 
