@@ -1,10 +1,7 @@
 # Notes
 
 ## Open questions
-- **Should `--only` hide a break in the message numbers that's outside the plot?** Its ticket leaves
-  out warnings about the rest of the day, but doesn't name rule 8, so we keep that rule: every break is
-  printed, with or without `--plots`, and the exit code is then 1. A line that was lost elsewhere may
-  have been the plot's station or a correction to it, and nothing else would say so.
+None.
 
 ## Rules that must always hold
 1. A shot is worked out with the units, station, direction and pole height that were in force for
@@ -28,6 +25,7 @@
 15. No row or warning of the chosen plot is left out.
 16. A VOID never silently takes from a plot a shot corner whose number is still held.
 17. An upload never replaces a file's contents unless they're an earlier upload.
+18. `--only` never hides a repeat of a number that the plot uses.
 
 ## Other rules
 - A word's own unit wins over UNITS. `units_line` is the UNITS in force, whether or not it was used.
@@ -68,6 +66,6 @@
 - A line of an earlier upload is readable if it splits into words, with a message number in the first.
   Its values aren't looked at, and it needs no ending. A `#` comment isn't readable, so its file is
   spared, and so is a file that can't be read at all.
-- With `--only`, a warning goes by the line that it's printed with. So a later shot that repeats one of
-  the plot's numbers isn't warned of, and nor is a second CLOSE.
+- With `--only`, a shot from elsewhere that repeats one of the plot's numbers gets just its repeat
+  warning, even if it's unplaced too.
 - If no plot has the name and the upload would be refused too, "no plot" is the reason given.

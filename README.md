@@ -235,9 +235,14 @@ It takes every outline whose BEGIN has that exact name, so `7` isn't `07`. A plo
 BEGIN to its CLOSE. If it's never closed, they stop before the next BEGIN, or at the end of the stream.
 - **Rows.** Each shot and USE on those lines has its usual row, even a void one. The whole stream is
   still read, so settings, shared corners and corrections from outside the plot apply.
-- **Warnings.** Those on the plot's lines are printed. **So is every break in the message numbers,**
-  wherever it is, since a lost line may have been the plot's station or a correction to it. The rest
-  are left out. The exit code is 1 if a warning is printed, and 0 if none is.
+- **Warnings.** Those on the plot's lines are printed, and so are these, wherever they are:
+  - every break in the message numbers, since a lost line may have been the plot's station or a
+    correction to it;
+  - the repeat of any number that's on one of the plot's rows that isn't void;
+  - a stray CLOSE after the plot's CLOSE and before the next BEGIN, since it may have been closed too
+    soon.
+
+  The rest are left out. The exit code is 1 if a warning is printed, and 0 if none is.
 - **Refusals.** A stream is refused in the same words as without the option. Otherwise, if no BEGIN has
   the name, it says that there's "no plot", exits with 2 and writes nothing. A plot with no corners
   isn't refused.
@@ -301,8 +306,9 @@ These are **proved**, except where they say otherwise:
 - **One plot.** `--only` picks just the plot's lines, as "Just one plot" describes them. A name is
   refused exactly when no BEGIN has it, and then nothing is written. Each corner or outline on those
   lines has its row, in order, and no other does. Picking a row doesn't change its text. Every warning
-  on those lines is kept for printing, as is every break's, and no other. That the option changes no
-  corner, no outline and nothing in the upload is only tested.
+  on those lines is kept for printing, as is every break's, and that of every repeat of a number on the
+  plot's rows that aren't void. These are only tested: which other warnings bear on the plot, and that
+  the option changes no corner, no outline and nothing in the upload.
 
 The tests compare every column, warning, exit code and upload with a slow model, on generated days,
 both whole and a plot at a time. The days have every kind of message, every unit, corrections that have

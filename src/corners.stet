@@ -10,8 +10,11 @@ pub data Corner {
   is_number_held: Bool,  // by this corner or any other
 }
 
+// Which plots a warning bears on, besides the one on whose line it's printed.
+pub type Reach = no_other | plots_using(point: Text) | plot(Text)
+
 // Something that the team should look at, though the output is still written.
-pub data Warning { line: Size, text: Text }
+pub data Warning { line: Size, text: Text, reach: Reach = :no_other }
 
 pub spec fn is_named(shot: Shot, point: Str) -> Bool {
   not shot.is_void and shot.reading is not none and shot.point.value == point
@@ -125,6 +128,7 @@ pub fn repeat_warning(shot: Shot, first_line: Size) -> Warning {
   Warning {
     line: shot.source.line,
     text: "point {shot.point.value} repeats the number from line {first_line}, which keeps it",
+    reach: :plots_using(shot.point.value),
   }
 }
 

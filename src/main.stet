@@ -12,7 +12,7 @@ data Options {
   stream: cli.FileOrDash,  // the instrument's output, or - for standard input
   upload: cli.File?,       // also write the corners to FILE, for the instrument
   plots: Bool,             // print a register of the plots and their areas, in place of the table
-  only: Text?,             // show just this plot's rows and warnings, and any breaks in the numbers
+  only: Text?,             // show just this plot's rows, and the warnings that bear on it
 }
 
 Options is cli.Cli {
@@ -86,15 +86,15 @@ fn warnings_to_print(
   // No break is hidden, and nor is any warning of the chosen plot.
   claim every step in breaks { result.has(break_warning(step)) }
   claim every warning in old others {
-    if shown.has(warning.line) { result.has(warning) }
+    if shown.shows(warning) { result.has(warning) }
   }
 
   // The rest of the day's are left out.
   claim every warning in result {
-    shown.has(warning.line) or breaks.any(step => break_warning(step) == warning)
+    shown.shows(warning) or breaks.any(step => break_warning(step) == warning)
   }
 
-  others.retain(warning => shown.has(warning.line))
+  others.retain(warning => shown.shows(warning))
   var warnings = breaks.map(break_warning) + others
   warnings.sort_by(warning => warning.line)  // It's stable, so a break stays first on its line.
   warnings

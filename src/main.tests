@@ -1134,6 +1134,7 @@ test "a lost line outside the chosen plot is still warned of" with scenarios {
     expect run.stderr
       == "line 5: message 5 follows message 3: {break_advice}"
         + "line 16: message 16 follows message 14: {break_advice}"
+        + "line 16: there's no open plot to close\n"
     expect run.exit_code == 1
   })
 }
@@ -1271,6 +1272,28 @@ test "a stray CLOSE is warned of with the plot that may have been closed too soo
     }
 
     expect run_command("- --only 12/3", input: input).exit_code == 0
+  })
+}
+
+test "--only shows just the repeat of a shot from elsewhere, and none for a void row"
+    with scenarios {
+  with_tool(() => {
+    input = stream([
+      station(0, 0),
+      reference(0),
+      begin("P"),
+      shot("A"),
+      shot("B", 100),
+      shot("C", 200),
+      use("X"),
+      close(),
+      correction("VOID", 7),
+      shot("A", distance: 0),
+      shot("X"),
+      shot("X"),
+    ])
+    expect run_command("- --only P", input: input).stderr
+      == "line 10: point A repeats the number from line 4, which keeps it\n"
   })
 }
 

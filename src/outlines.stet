@@ -216,6 +216,15 @@ fn Outlines.add(edit self, found: [Corner], begun: Beginning, end: Size, is_clos
   @register.push(Outline { plot: begun.plot, line: begun.line, state, boundary })
 }
 
+// The plot before it may have been closed too soon.
+fn stray_close_warning(line: Size, earlier: [Outline]) -> Warning {
+  Warning {
+    line,
+    text: "there's no open plot to close",
+    reach: if earlier.last() is some(outline) { :plot(outline.plot) } else { :no_other },
+  }
+}
+
 pub fn follow(markers: [PlotMarker], found: [Corner]) -> Outlines {
   // Every closed outline has three different point numbers, and all its corners are placed.
   claim closes_only_shapes(result.members, markers, found)
@@ -241,7 +250,7 @@ pub fn follow(markers: [PlotMarker], found: [Corner]) -> Outlines {
     if current.take() is some(begun) {
       outlines.add(found, begun, marker.shots_before, is_closed: marker.code is :close)
     } else if marker.code is :close {
-      outlines.warn(marker.line, "there's no open plot to close")
+      outlines.warnings.push(stray_close_warning(marker.line, outlines.register))
     }
 
     if marker.code is :begin(plot) {

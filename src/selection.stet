@@ -1,8 +1,13 @@
-// Picks out the lines to show: the whole day's, or just one plot's.
+// Picks out the lines and warnings to show: the whole day's, or just one plot's.
 
+import ./corners { Warning }
 import ./survey { PlotMarker, Survey }
 
-pub type Selection { pub readonly job: read Survey, plot: Text? }
+pub type Selection { pub readonly job: read Survey, plot: Text?, points: Set<Text> }
+  // `points` has the numbers on the chosen plot's rows that aren't void, and no others.
+  claim if @plot is some(name) {
+    every point: Text { @points.has(point) == uses_number(name, @job, point) }
+  }
 
 pub data NoPlot { name: Text }
 
@@ -20,11 +25,15 @@ pub fn Selection.new(job: Survey, plot: Text?) -> Selection {
     == (plot is some(name) and every marker in job.plot_markers { marker.code != :begin(name) })
   claim if succeeds { result.job == job and result.plot == plot }
 
-  if plot is some(name) and not job.plot_markers.any(marker => begins(marker, name)) {
-    fail NoPlot { name }
+  var points = Set<Text>()
+  if plot is some(name) {
+    if not job.plot_markers.any(marker => begins(marker, name)) { fail NoPlot { name } }
+    for shot in job.shots {
+      if not shot.is_void and has_line(name, job, shot.source.line) { points.add(shot.point.value) }
+    }
   }
 
-  Selection { job, plot }
+  Selection { job, plot, points }
 }
 
 // A BEGIN counts from its own line, and a CLOSE from the next, so both are lines of their plot.
@@ -44,11 +53,41 @@ spec fn is_line_of(plot: Text, markers: [PlotMarker], line: Size) -> Bool {
   }
 }
 
+spec fn uses_number(plot: Text, job: Survey, point: Text) -> Bool {
+  any shot in job.shots {
+    shot.point.value == point
+      and not shot.is_void
+      and is_line_of(plot, job.plot_markers, shot.source.line)
+  }
+}
+
+fn has_line(plot: Text, job: Survey, line: Size) -> Bool {
+  claim result == is_line_of(plot, job.plot_markers, line)
+
+  markers = job.plot_markers
+  passed = markers.partition_point(marker => has_taken_effect(marker, line))
+  passed > 0 and begins(markers[passed - 1], plot)
+}
+
 pub fn Selection.has(self, line: Size) -> Bool {
   claim result == if @plot is some(name) { is_line_of(name, @job.plot_markers, line) } else { true }
 
   plot = @plot else return true
-  markers = @job.plot_markers
-  passed = markers.partition_point(marker => has_taken_effect(marker, line))
-  passed > 0 and begins(markers[passed - 1], plot)
+  has_line(plot, @job, line)
+}
+
+pub fn Selection.shows(self, warning: Warning) -> Bool {
+  // Whatever is on the plot's lines is shown. From elsewhere, a warning has to bear on the plot.
+  claim if @has(warning.line) { result }
+  claim if not @has(warning.line) and @plot is some(name) {
+    result
+      == (warning.reach == :plot(name)
+        or (warning.reach is :plots_using(point) and uses_number(name, @job, point)))
+  }
+
+  @has(warning.line) or match warning.reach {
+    :no_other => false
+    :plots_using(point) => @points.has(point)
+    :plot(name) => @plot == name
+  }
 }
