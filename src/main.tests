@@ -1297,6 +1297,49 @@ test "--only shows just the repeat of a shot from elsewhere, and none for a void
   })
 }
 
+test "a REF that disagrees with the last shot's is warned of, whatever plot is shown"
+    with scenarios {
+  options = each("", "--plots", "--only 12/4", "--only 12/3")
+  input = "{neighbours}410018+REF 21....+00000000 44....+05000000\n"
+  with_tool(() => {
+    expect run_command("- {options} --upload up.gsi", input: input) == CommandResult {
+      exit_code: 1,
+      stdout: run_command("- {options} --upload before.gsi", input: neighbours).stdout,
+      stderr: "line 18: this REF disagrees with the one on line 16, by more than 0.05 gon\n",
+    }
+
+    expect read_file("up.gsi") == read_file("before.gsi")
+  })
+}
+
+// Line 11 is just 0.05 gon out, a FIXREF settles line 19, and no shot has line 22's direction.
+test "a REF that's close enough, or has no shot to disagree with, isn't warned of" with scenarios {
+  input = first_plot + """
+    410011+REF 21....+10005000 44....+10000000
+    410012+BEGIN 42....+12/4
+    410013+USE 11....+B
+    410014+USE 11....+A
+    110015+S2 84....+01040000 85....+02000000 86....+00050000 88....+00001500
+    110016+E 21....+00000000 22....+10000000 31....+00030000
+    410017+REF 21....+00000000 44....+00000000
+    410018+CLOSE
+    410019+REF 21....+00000000 44....+05000000
+    410020+FIXREF 42....+00000016 21....+00000000 44....+05000000
+    110021+S3 84....+01040000 85....+02000000
+    410022+REF 21....+00000000 44....+20000000
+    410023+REF 21....+00000000 44....+10000000
+    110024+F 21....+00000000 22....+10000000 31....+00010000
+
+    """
+  with_tool(() => {
+    expect run_command("- --plots", input: input) == CommandResult {
+      stdout: register_header
+        + "12/3,closed,2400.00,200.000,A B C D,50.000 50.000 50.000 50.000,5\n"
+        + "12/4,closed,742.46,141.840,B A E,50.000 61.840 30.000,12\n",
+    }
+  })
+}
+
 // Puts # before each line that's refused, and runs the command again.
 fn check_against_model(take day: List<Line>) {
   loop {
