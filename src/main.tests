@@ -1497,3 +1497,62 @@ test "plots that lose and regain their numbers agree with the model" (
 
   with_tool(() => check_against_model(days.from_steps(steps)))
 }
+
+type Heading = Int where 0 <= it < 3
+type Sighting = move | orient(Heading) | shoot | use | void(Pick) | fix(Pick, Heading)
+
+fn direction_for(heading: Heading) -> Direction {
+  Direction { circle: Angle { size: 10 }, target: :bearing(Angle { size: 30 + heading * 150 }) }
+}
+
+// These days have only what decides which REFs are compared, and their REFs often agree.
+test "stations with many REFs agree with the model" (seed: u64, work: [Sighting; 16])
+    with scenarios {
+  var rng = random.new(seed), steps = setting_up() + [:begin(:seven), shot_of(0, edit rng), :close]
+  for item in work {
+    steps.push(match item {
+      :move => setting_up()[1]
+      :orient(heading) => :orient(direction_for(heading))
+      :shoot => shot_of(rng.below(8), edit rng)
+      :use => :use(:seven)
+      :void(pick) => :fix(:void, pick, pick)
+      :fix(pick, heading) => :fix(:direction(direction_for(heading)), pick, pick)
+    })
+  }
+
+  with_tool(() => check_against_model(days.from_steps(steps)))
+}
+
+// One of eight marks round a station at 500, 500, given by its coordinates or by its bearing.
+data Backsight { stone: Stone, is_mark: Bool }
+
+// `zero` is the bearing that it gives the circle's zero, in units of 0.00001 gon.
+fn Backsight.message(self, zero: Int) -> Text {
+  ways = [0, 1, 1, 1, 0, -1, -1, -1]
+  target = if @is_mark {
+    "{metres(81, 500 + 70 * ways[@stone])} {metres(82, 500 + 70 * ways[(@stone + 2) % 8])}"
+  } else {
+    streams.gon(44, @stone * 50)
+  }
+
+  circle = (@stone * 5_000_000 - zero).floor_mod(40_000_000)
+  "41NNNN+REF 21...2+{circle.zero_pad(8)} {target}"
+}
+
+test "two REFs disagree just when they're over 0.05 gon apart, the shorter way round" (
+  first: Backsight,
+  second: Backsight,
+  zero: i32,
+) with scenarios {
+  apart = each(0, 5000, -5000, 5001, -5001, 20_000_000)
+  with_tool(() => {
+    run = decode([
+      station(500, 500),
+      first.message(zero),
+      shot("A"),
+      second.message(Int(zero) + apart),
+    ])
+    warning = "line 4: this REF disagrees with the one on line 2, by more than 0.05 gon\n"
+    expect run.stderr == if apart.abs() > 5000 { warning } else { "" }
+  })
+}

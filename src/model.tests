@@ -147,10 +147,8 @@ fn millimetres(origin: Int, offset: F64) -> Int {
   if rest > 500_000 or (rest == 500_000 and below % 2 != 0) { below + 1 } else { below }
 }
 
-// Its angles run anticlockwise from east, and up from the horizon, unlike the decoder's.
-fn coordinates(day: [Line], at: Int, move_at: Int, direction_at: Int, pole_at: Int?) -> List<Int> {
-  :shoot(sight) = day[at].step else panic("it's a shot")
-  :move(place) = day[move_at].step else panic("it's a move")
+// Where the circle's zero points, anticlockwise from east.
+fn circle_zero(day: [Line], move_at: Int, direction_at: Int) -> F64 {
   direction = direction_of(day[direction_at].step) else panic("it's a direction")
   sighted = match direction.target {
     :bearing(bearing) => pi / 2.0 - bearing.radians(units_at(day, direction_at))
@@ -160,9 +158,15 @@ fn coordinates(day: [Line], at: Int, move_at: Int, direction_at: Int, pole_at: I
     }
   }
 
+  sighted + direction.circle.radians(units_at(day, direction_at))
+}
+
+// Its angles run anticlockwise from east, and up from the horizon, unlike the decoder's.
+fn coordinates(day: [Line], at: Int, move_at: Int, direction_at: Int, pole_at: Int?) -> List<Int> {
+  :shoot(sight) = day[at].step else panic("it's a shot")
+  :move(place) = day[move_at].step else panic("it's a move")
   units = units_at(day, at)
-  from_east =
-    sighted + direction.circle.radians(units_at(day, direction_at)) - sight.circle.radians(units)
+  from_east = circle_zero(day, move_at, direction_at) - sight.circle.radians(units)
   elevation = pi / 2.0 - sight.zenith.radians(units)
   slope = F64(sight.distance.nanometres(units))
   var found: List<Int> = [
@@ -359,6 +363,19 @@ fn follows_shown_plot(day: [Line], at: Int, only: Name?) -> Bool {
   is_shown(day, latest(day, at, step => step is :begin(_)) else at, only)
 }
 
+// Gives the earlier REF that the one on this line disagrees with.
+fn disagreement(day: [Line], rows: [Row], at: Int) -> Int? {
+  if day[at].step is not :orient(_) { return none }
+  move = try last_move(day, at)
+  shot = try rows.last_where(row => move < row.at < at and not row.is_void and not row.is_use)
+  earlier = try shot.sources.direction
+  if earlier >= at or day[earlier].step is not :orient(_) { return none }
+
+  turn = circle_zero(day, move, at) - circle_zero(day, move, earlier)
+  gon = turn.sin().atan2(turn.cos()).abs() * 200.0 / pi
+  if gon > 0.050_000_001 { earlier } else { none }  // It's a float, and 0.05 itself is allowed.
+}
+
 fn warnings(day: [Line], rows: [Row], at: Int, only: Name?) -> List<Text> {
   var texts = List<Text>()
   if number_step(day, at) is some((before, number))
@@ -366,6 +383,10 @@ fn warnings(day: [Line], rows: [Row], at: Int, only: Name?) -> List<Text> {
       and (before, number) is not (9999, 0 | 1) {
     advice = "check for lost or resent lines, or a new job"
     texts.push("message {number} follows message {before}: {advice}")
+  }
+
+  if disagreement(day, rows, at) is some(earlier) {
+    texts.push("this REF disagrees with the one on line {earlier + 1}, by more than 0.05 gon")
   }
 
   row_here = rows.first_where(row => row.at == at)
