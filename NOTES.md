@@ -36,6 +36,8 @@ None.
 - A station isn't a corner: it has no row, isn't uploaded, and its name doesn't count as a repeat.
 - A REF or a FIXREF is refused if there's no station for it, or if its mark is at the station: under
   a millimetre from it in both east and north.
+- In comparing two REFs, a shot with no distance counts, and a shot is void if any VOID strikes it out,
+  even a later one. Exactly 0.05 gon isn't a disagreement, whether they give bearings or marks.
 - Message numbers may start again: a message of any kind begins a new round if its number is lower
   than the one before. A correction counts back from its own number, so an end that's higher lies in
   the round before, and any other in its own. It reaches back at most 9,999 numbers. If an end is

@@ -22,7 +22,7 @@ later message may correct a shot.
 | Exit code | Meaning |
 |-|-|
 | 0 | There's nothing to look into. |
-| 1 | The output was written, with warnings about message numbers, unplaced shots, repeated point numbers or outlines. |
+| 1 | The output was written, with warnings about message numbers, REFs, unplaced shots, repeated point numbers or outlines. |
 | 2 | The stream or the command line was refused, and nothing was written. |
 | 3 | The output couldn't be written. |
 
@@ -104,6 +104,17 @@ holds its number, or that corner is unplaced, it's `unplaced`, with a warning.
 
 VOID and RENAME name and cover a USE as they do a shot. FIXPOLE and FIXREF pass over one, and are
 refused if either end is one.
+
+### REFs that disagree
+Each REF is checked against the last shot before it at that station, passing over void shots and USEs.
+If that shot's direction still comes from an earlier REF after all corrections, the two REFs should give
+the circle's zero the same bearing. If they're more than 0.05 gon apart, the shorter way round, the later
+one gets a warning:
+
+    line 18: this REF disagrees with the one on line 16, by more than 0.05 gon
+
+It moves no corner. If the later REF is right, FIXREF the shots that were taken under the earlier one.
+A FIXREF of just the last of them clears the warning, so see that it covers them all.
 
 ### Breaks in the message numbers
 The first message may have any number. Each later one, of any kind, should have one more than the
@@ -238,6 +249,7 @@ BEGIN to its CLOSE. If it's never closed, they stop before the next BEGIN, or at
 - **Warnings.** Those on the plot's lines are printed, and so are these, wherever they are:
   - every break in the message numbers, since a lost line may have been the plot's station or a
     correction to it;
+  - every REF that disagrees with an earlier one;
   - the repeat of any number that's on one of the plot's rows that isn't void;
   - a stray CLOSE after the plot's CLOSE and before the next BEGIN, since it may have been closed too
     soon.
@@ -266,7 +278,8 @@ These are **proved**, except where they say otherwise:
   ends the direction. A shot is stored with the settings in force and the lines that gave them, and
   replaces no other shot. Once it has a direction, nothing but a correction changes it.
 - **Moves.** A direction from before a move is never used after it. Of the shots already taken, a REF
-  reaches just those that are waiting at its own station. A FIXREF never covers two stations.
+  reaches just those that are waiting at its own station. A FIXREF never covers two stations. Finding
+  the REFs that disagree is only tested.
 - **Message numbers.** Every break is found once, with its line and its two numbers, and an unbroken
   stream has none.
 - **Corrections.** A correction makes its change to every shot from its first to its last, adds its
@@ -306,9 +319,10 @@ These are **proved**, except where they say otherwise:
 - **One plot.** `--only` picks just the plot's lines, as "Just one plot" describes them. A name is
   refused exactly when no BEGIN has it, and then nothing is written. Each corner or outline on those
   lines has its row, in order, and no other does. Picking a row doesn't change its text. Every warning
-  on those lines is kept for printing, as is every break's, and that of every repeat of a number on the
-  plot's rows that aren't void. These are only tested: which other warnings bear on the plot, and that
-  the option changes no corner, no outline and nothing in the upload.
+  on those lines is kept for printing, as is that of every break, every disagreement that's found between
+  REFs, and every repeat of a number on the plot's rows that aren't void. These are only tested: which
+  other warnings bear on the plot, and that the option changes no corner, no outline and nothing in the
+  upload.
 
 The tests compare every column, warning, exit code and upload with a slow model, on generated days,
 both whole and a plot at a time. The days have every kind of message, every unit, corrections that have

@@ -11,7 +11,7 @@ pub data Corner {
 }
 
 // Which plots a warning bears on, besides the one on whose line it's printed.
-pub type Reach = no_other | plots_using(point: Text) | plot(Text)
+pub type Reach = no_other | plots_using(point: Text) | plot(Text) | every_plot
 
 // Something that the team should look at, though the output is still written.
 pub data Warning { line: Size, text: Text, reach: Reach = :no_other }

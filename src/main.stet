@@ -2,6 +2,7 @@ import cli
 import io
 import ./corners { Corner, Warning }
 import ./outlines { Outlines }
+import ./references
 import ./report
 import ./selection { Selection }
 import ./survey { Break, Survey }
@@ -112,7 +113,12 @@ fn warnings_for(found: [Corner], plots: Outlines, shown: Selection) -> List<Warn
     }
   }
 
-  others = found.flat_map(corner => corner.warnings()) + plots.warnings
+  // Nor is any disagreement between two REFs.
+  claim every warning in references.disagreements(shown.job) { result.has(warning) }
+
+  others = found.flat_map(corner => corner.warnings())
+    + plots.warnings
+    + references.disagreements(shown.job)
   warnings_to_print(shown.job.breaks, others, shown)
 }
 

@@ -1,7 +1,7 @@
 // Turns one shot into coordinates. Bearings run clockwise from north, and zenith angles down from
 // straight up.
 
-import ./messages { Station, Target }
+import ./messages { Reference, Station, Target }
 import ./survey { Shot }
 import ./units { Length, Metres, radians }
 
@@ -33,6 +33,11 @@ fn bearing_to(target: Target, station: Station) -> F64 {
     :bearing(angle) => radians(angle)
     :mark(east, north) => F64(east - station.east).atan2(F64(north - station.north))
   }
+}
+
+// The bearing that a direction gives the circle's zero, in radians.
+pub fn zero_bearing(reference: Reference, station: Station) -> F64 {
+  bearing_to(reference.target, station) - radians(reference.circle)
 }
 
 // Only the offset is a float, so a large grid coordinate costs no precision.

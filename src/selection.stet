@@ -81,7 +81,8 @@ pub fn Selection.shows(self, warning: Warning) -> Bool {
   claim if @has(warning.line) { result }
   claim if not @has(warning.line) and @plot is some(name) {
     result
-      == (warning.reach == :plot(name)
+      == (warning.reach is :every_plot
+        or warning.reach == :plot(name)
         or (warning.reach is :plots_using(point) and uses_number(name, @job, point)))
   }
 
@@ -89,5 +90,6 @@ pub fn Selection.shows(self, warning: Warning) -> Bool {
     :no_other => false
     :plots_using(point) => @points.has(point)
     :plot(name) => @plot == name
+    :every_plot => true
   }
 }

@@ -66,10 +66,18 @@ pub fn Shot.is_use(self) -> Bool { @reading is none }
 
 pub data PlotMarker { code: PlotCode, line: Size, shots_before: Size }
 
+// A REF, kept for comparing with the others at its station.
+pub data Orientation {
+  reference: Sourced<Reference>,
+  station: Sourced<Station>,
+  shots_before: Size,
+}
+
 pub type Survey {
   pub readonly settings: Settings = Settings {},
   pub readonly shots: List<Shot> = [],
   pub readonly plot_markers: List<PlotMarker> = [],
+  pub readonly orientations: List<Orientation> = [],
   pub readonly breaks: List<Break> = [],
   setup_start: Size = 0,       // the index of the first shot since the instrument last moved
   serial: Serial = Serial {},  // of the latest message, of any kind
@@ -191,7 +199,9 @@ fn Survey.orient(edit self, reference: Sourced<Reference>) {
     }
   }
 
-  check_reference(reference.value, @settings.station?.value)
+  station = @settings.station else fail Refusal.no_station
+  check_reference(reference.value, station.value)
+  @orientations.push(Orientation { reference, station, shots_before: @shots.size })
   if @settings.reference is none {
     for i in @setup_start..@shots.size {
       if @shots[i].settings.reference is none { @shots[i].settings.reference = reference }

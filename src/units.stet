@@ -14,6 +14,13 @@ pub type Angle = Int where 0 <= it <= full_turn
 
 pub fn radians(angle: Angle) -> F64 { F64(angle) / F64(full_turn) * tau }
 
+// Whole turns are left out.
+pub fn nearest_angle(in_radians: F64) -> Angle {
+  steps =
+    (in_radians / tau * F64(full_turn)).round().to_int() else panic("it's a few turns at most")
+  steps.floor_mod(full_turn)
+}
+
 // `digit` is how a word names the unit by itself.
 pub table LengthUnit | keyword: Str | digit: u8 {
   metres             | "M"          | '0'

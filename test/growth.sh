@@ -40,4 +40,5 @@ check 0 "410005+FIXPOLE 42....+00000003 87...0+00002000"
 check 0 "410005+FIXREF 42....+00000003 $direction"
 check 0 "410005+RENAME 42....+00000003 11....+A%d"
 check 0 "410005+VOID 42....+00000003"
+check $count "410005+REF 21...2+00000000 44...2+10000000"
 exit $failed
