@@ -1340,6 +1340,28 @@ test "a REF that's close enough, or has no shot to disagree with, isn't warned o
   })
 }
 
+test "an option that's given twice is refused, and nothing is written" with scenarios {
+  (name, options) = each(
+    ("--only", "--plots --only 12/3 --only 12/4"),
+    ("--only", "--only 12/4 --upload up.gsi --only=12/4"),
+    ("--upload", "--upload up.gsi --upload other.gsi"),
+    ("--upload", "--upload=up.gsi --plots --upload up.gsi"),
+  )
+  with_tool(() => {
+    write_file("up.gsi", earlier_upload)
+    expect run_command("- {options}", input: neighbours)
+      == CommandResult { exit_code: 2, stderr: "survey: {name} was given more than once\n" }
+    expect read_file("up.gsi") == earlier_upload and read_file("other.gsi") is none
+  })
+}
+
+test "--plots has no value to lose, so it may be given twice" with scenarios {
+  with_tool(() => {
+    expect run_command("- --plots --plots", input: neighbours)
+      == run_command("- --plots", input: neighbours)
+  })
+}
+
 // Puts # before each line that's refused, and runs the command again.
 fn check_against_model(take day: List<Line>) {
   loop {
