@@ -70,4 +70,5 @@ None.
   spared, and so is a file that can't be read at all.
 - With `--only`, a shot from elsewhere that repeats one of the plot's numbers gets just its repeat
   warning, even if it's unplaced too.
+- `--plots` may be given twice, since it has no value to lose.
 - If no plot has the name and the upload would be refused too, "no plot" is the reason given.

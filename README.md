@@ -17,7 +17,7 @@ point,east,north,height,status,plot,corner,outline
 ```
 
 Give `-` in place of the file to read standard input. The table comes when the stream ends, since a
-later message may correct a shot.
+later message may correct a shot. `--only` and `--upload` are each refused if given more than once.
 
 | Exit code | Meaning |
 |-|-|

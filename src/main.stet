@@ -150,7 +150,14 @@ fn main() -> u8 {
   claim never uses files except [files.read, io.save_or_print]
   claim never uses Stdout except [io.save_or_print, io.write_stdout, cli.read, cli.report]
 
-  options = cli.read<Options>("survey") catch e { return cli.report(e) }
+  options = cli.read<Options>("survey", reject_repeats: true) catch e {
+    if e.reason is :repeated {
+      return io.report(exit_refused, "survey: {e.name} was given more than once")
+    }
+
+    return cli.report(e)
+  }
+
   job = read_survey(io.reader_or_stdin(options.stream.path()).read_all()) catch e {
     return io.report(exit_refused, "survey: {e}")
   }
