@@ -41,4 +41,29 @@ check 0 "410005+FIXREF 42....+00000003 $direction"
 check 0 "410005+RENAME 42....+00000003 11....+A%d"
 check 0 "410005+VOID 42....+00000003"
 check $count "410005+REF 21...2+00000000 44...2+10000000"
+
+# Nor must a warning. Here each void shot is left out of one long outline, each REF disagrees with
+# one from before all those shots, and each stray CLOSE follows all the others.
+{
+  cat shots.gsi
+  echo "410005+BEGIN 42....+P"
+  awk -v n=$count -v reading="$reading" 'function number() { return (5 + ++sent) % 10000 }
+  BEGIN {
+    for (i = 0; i < n; i++) {
+      printf "11%04d+%d %s\n", shot = number(), i, reading
+      printf "41%04d+VOID 42....+%08d\n", number(), shot
+      printf "41%04d+REF 21...2+00000000 44...2+10000000\n", number()
+    }
+    for (i = 0; i <= n; i++) printf "41%04d+CLOSE\n", number()
+  }'
+} > long.gsi
+code=0
+timeout 20 "$PROGRAM" long.gsi --only P > corners.csv 2> warnings.txt || code=$?
+for warning in 'left out of plot P' 'disagrees with the one on line 2,' 'no open plot'; do
+  seen=$(grep -c "$warning" warnings.txt || true)
+  if [ "$code $seen" != "1 $count" ]; then
+    echo "$warning: exit code $code, with $seen such warnings" >&2
+    failed=1
+  fi
+done
 exit $failed
