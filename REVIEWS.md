@@ -1,4 +1,5 @@
 # Reviews
+The owner has since decided gaps 1, 2, 8, 9, 11, 12, 13 and 19, and README.md has today's rules for them.
 
 ## 2027-01-08, at 717eb1e
 **No bug found.** The gaps below are for the owner to decide.

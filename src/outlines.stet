@@ -125,7 +125,7 @@ spec fn outline_end(markers: [PlotMarker], i: Int, shot_count: Int) -> Int {
   markers.get(i + 1)?.shots_before else shot_count
 }
 
-// The same for every outline that's begun by one of the first `count` markers.
+// Whether losses are warned of in every outline that's begun by one of the first `count` markers.
 spec fn warns_of_all_losses(
   warnings: [Warning],
   markers: [PlotMarker],
@@ -139,6 +139,8 @@ spec fn warns_of_all_losses(
   }
 }
 
+// A VOID takes a corner out of its outline even if the stone is shot again elsewhere, and the
+// plot's area is then wrong.
 fn left_out_warnings(found: [Corner], begun: Beginning, end: Size) -> List<Warning> {
   claim warns_of_losses(result, found, begun.first_shot, end)
 
