@@ -1,55 +1,55 @@
 # Notes
 
-## Open questions
-None.
-
 ## Rules that must always hold
 1. A shot is worked out with the units, station, direction and pole height that were in force for
    it. A later setting never moves a corner that's already placed.
 2. A shot taken after a move has no coordinates until a direction is recorded for that station. It
    never borrows the direction of another.
-3. A correction changes only the shots it covers.
+3. A correction changes only the shots it covers, and never a shot of another job.
 4. A point number comes out exactly as it went in: 7, 07 and 7A are three corners.
 5. A repeated number never silently replaces an earlier corner.
-6. The upload leads back to the same coordinates that the table shows.
+6. The upload leads back to exactly the coordinates that the table shows, for a shared corner too.
 7. A message that can't be understood is never skipped or guessed at.
 8. Whenever a table is written, every break in the message numbers has its warning, and an unbroken
    stream has none.
-9. A correction never changes a shot of another job.
-10. Every closed outline has at least three different point numbers, and all its corners are placed.
-    A shared corner counts as placed.
-11. A shared corner has exactly the coordinates that the upload gives for its number.
-12. Only a closed outline has an area, and its boundary never crosses or touches itself.
-13. A boundary's area is the same from any starting corner, in either direction, anywhere on the grid.
-14. Every row that `--only` prints is exactly as it is without the option.
-15. No row or warning of the chosen plot is left out.
-16. A VOID never silently takes from a plot a shot corner whose number is still held.
-17. An upload never replaces a file's contents unless they're an earlier upload.
-18. `--only` never hides a repeat of a number that the plot uses.
+9. Only a closed outline has an area. It has at least three different point numbers, all its corners
+   are placed or shared, and its boundary never crosses or touches itself.
+10. A boundary's area is the same from any starting corner, in either direction, anywhere on the grid.
+11. `--only` prints each of the chosen plot's rows exactly as it is without the option. It never hides
+    a warning of that plot, or a repeat of a number that the plot uses.
+12. A VOID never silently takes from a plot a shot corner whose number is still held.
+13. An upload never replaces a file's contents unless they're an earlier upload.
 
 ## Other rules
-- A word's own unit wins over UNITS. `units_line` is the UNITS in force, whether or not it was used.
+These are the ones that neither SPEC.md nor README.md gives.
+
+### Values and settings
 - A foot is the international one, 0.3048 m. Half a millimetre is rounded to the even one.
 - An angle runs from 0 to a full turn, and a length is within a million kilometres of 0. A shot's
   distance can't be negative, and nor can the sign before a name, a code or a unit.
+- `units_line` is the UNITS in force, whether or not it was used.
 - Every station message is a move, even to the same coordinates. The pole height outlasts a move.
 - A station isn't a corner: it has no row, isn't uploaded, and its name doesn't count as a repeat.
 - A REF or a FIXREF is refused if there's no station for it, or if its mark is at the station: under
   a millimetre from it in both east and north.
 - In comparing two REFs, a shot with no distance counts, and a shot is void if any VOID strikes it out,
-  even a later one. Exactly 0.05 gon isn't a disagreement, whether they give bearings or marks.
+  even a later one.
+
+### Corrections
 - Message numbers may start again: a message of any kind begins a new round if its number is lower
   than the one before. A correction counts back from its own number, so an end that's higher lies in
   the round before, and any other in its own. It reaches back at most 9,999 numbers. If an end is
   missing from its round, an earlier round's shot is never taken for it.
 - A correction is refused if an end isn't an earlier shot of its own job, if two shots in a row have
   an end's message number, even in two jobs, or if its ends are reversed. If either end counts back
-  into an earlier job, that's the reason given, whether or not it's a shot there. Where corrections
-  overlap, the later holds.
-- In finding any correction's ends, a USE counts as a shot, so it can be one of the two in a row. A
-  FIXPOLE or a FIXREF can't end at a USE, even a void one.
+  into an earlier job, that's the reason given, whether or not it's a shot there.
+- In finding any correction's ends, a USE counts as a shot, so it can be one of the two in a row. Even
+  a void USE can't be the end of a FIXPOLE or a FIXREF.
+- Where corrections overlap, the later holds.
 - A line that can't be read isn't counted, so a correction that depends on it may be refused too,
   until the line is mended.
+
+### Corners and outlines
 - A point number belongs to the corner that got it first, by a shot or by a RENAME, even while that
   corner is unplaced. Only a VOID or a RENAME of that corner passes the number on.
 - A BEGIN inside an outline leaves that outline open. A stray CLOSE or a plot name that's used again
@@ -62,13 +62,12 @@ None.
 - Two corners of a boundary with the same east and north make it touch itself, even if they come in a
   row under different numbers.
 - Enclosing no area goes by the exact area, so a closed sliver's may be printed as 0.00.
+
+### Warnings and refusals
 - Warnings come in line order, and a break's is first on its line. A refused stream lists only its
   refusals.
 - A stream with no shots is refused, even if it has a USE.
 - A line of an earlier upload is readable if it splits into words, with a message number in the first.
   Its values aren't looked at, and it needs no ending. A `#` comment isn't readable, so its file is
   spared, and so is a file that can't be read at all.
-- With `--only`, a shot from elsewhere that repeats one of the plot's numbers gets just its repeat
-  warning, even if it's unplaced too.
-- `--plots` may be given twice, since it has no value to lose.
 - If no plot has the name and the upload would be refused too, "no plot" is the reason given.
