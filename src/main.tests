@@ -5,22 +5,14 @@ import server/scenarios {
 import ./days { Angle, Direction, Length, Line, Name, NearZero, Place, Sight, Small, Step, Units }
 import ./model
 import ./placing { Coordinate, Position }
+import ./scenes/samples {
+  advice, break_advice, earlier_upload, first_plot, header, neighbours, not_an_upload, opening,
+  opening_with_heights, register_header, rows_without_messages, table_of,
+}
 import ./streams {
   begin, close, correction, metres, numbered, pole, reference, shot, station, stream, use,
 }
 import ./words { Index }
-
-const header = "point,east,north,height,status,plot,corner,outline,repeats_line,line,"
-  + "units_line,station_line,reference_line,pole_line,correction_lines,message\n"
-
-const register_header = "plot,outline,area,perimeter,points,sides,line\n"
-
-const advice =
-  "survey: nothing was written. Mend each line above, or put # before one that no shot needs\n"
-
-const break_advice = "check for lost or resent lines, or a new job\n"
-
-const earlier_upload = "110001+007 81..10+01020000 82..10+02000000 83..10+00049700\r\n"
 
 fn with_tool(scene: fn()) { scenarios.run(main, autostart: false, scene) }
 fn decode(messages: [Text]) -> CommandResult { run_command("-", input: stream(messages)) }
@@ -284,11 +276,6 @@ test "the upload replaces no file that has a message in it" (
   })
 }
 
-const not_an_upload = CommandResult {
-  exit_code: 2,
-  stderr: "survey: the upload would overwrite a file that isn't an earlier upload\n",
-}
-
 test "the upload doesn't replace a saved table or register" with scenarios {
   options = each("", "--plots")
   with_tool(() => {
@@ -408,10 +395,7 @@ test "whatever fails, the upload is the old one or the new one" with scenarios {
 }
 
 test "a lost move is warned of, though the corner is still placed" with scenarios {
-  input = """
-    410001+UNITS 42....+M 43....+GON
-    110002+S1 84....+01000000 85....+02000000
-    410003+REF 21....+00000000 44....+00000000
+  input = opening + """
     110004+A 21....+00000000 22....+10000000 31....+00010000
     #110005+S2 84....+01060000 85....+02030000
     410006+REF 21....+00000000 44....+00000000
@@ -429,10 +413,7 @@ test "a lost move is warned of, though the corner is still placed" with scenario
 
 test "shots that are sent again are warned of, since a VOID reaches only the copies"
     with scenarios {
-  input = """
-    410001+UNITS 42....+M 43....+GON
-    110002+S1 84....+01000000 85....+02000000
-    410003+REF 21....+00000000 44....+00000000
+  input = opening + """
     110004+A 21....+00000000 22....+10000000 31....+00010000
     110005+B 21....+10000000 22....+10000000 31....+00020000
     110004+A 21....+00000000 22....+10000000 31....+00010000
@@ -557,10 +538,7 @@ test "settings, waiting shots, an open outline and point numbers outlast a job" 
 }
 
 test "A, B, A is an incomplete plot, whose rows keep their places" with scenarios {
-  input = """
-    410001+UNITS 42....+M 43....+GON
-    110002+S1 84....+01000000 85....+02000000
-    410003+REF 21....+00000000 44....+00000000
+  input = opening + """
     410004+BEGIN 42....+12/3
     110005+A 21....+00000000 22....+10000000 31....+00010000
     110006+B 21....+10000000 22....+10000000 31....+00020000
@@ -581,10 +559,7 @@ test "A, B, A is an incomplete plot, whose rows keep their places" with scenario
 }
 
 test "a RENAME after the CLOSE can give a plot its third number" with scenarios {
-  input = """
-    410001+UNITS 42....+M 43....+GON
-    110002+S1 84....+01000000 85....+02000000
-    410003+REF 21....+00000000 44....+00000000
+  input = opening + """
     410004+BEGIN 42....+12/3
     110005+A 21....+00000000 22....+10000000 31....+00010000
     110006+B 21....+10000000 22....+10000000 31....+00020000
@@ -600,31 +575,6 @@ test "a RENAME after the CLOSE can give a plot its third number" with scenarios 
     expect run.stderr == "" and run.exit_code == 0
   })
 }
-
-fn rows_without_messages(run: CommandResult) -> List<Text> {
-  run.stdout.lines()[1..].map(row => Text(row.cut_last(',').0))
-}
-
-const neighbours = """
-  410001+UNITS 42....+M 43....+GON
-  110002+S1 84....+01000000 85....+02000000 86....+00050000 88....+00001500
-  410003+REF 21....+00000000 44....+00000000
-  410004+POLE 87....+00001800
-  410005+BEGIN 42....+12/3
-  110006+A 21....+00000000 22....+10000000 31....+00030000
-  110007+B 21....+10000000 22....+10000000 31....+00040000
-  110008+C 21....+20000000 22....+10000000 31....+00030000
-  110009+D 21....+30000000 22....+10000000 31....+00040000
-  410010+CLOSE
-  410011+BEGIN 42....+12/4
-  410012+USE 11....+B
-  410013+USE 11....+A
-  110014+S2 84....+01040000 85....+02000000 86....+00050000 88....+00001500
-  110015+E 21....+00000000 22....+10000000 31....+00030000
-  410016+REF 21....+00000000 44....+00000000
-  410017+CLOSE
-
-  """
 
 test "a plot shares its neighbour's corners, as they are after a correction" with scenarios {
   input = "{neighbours}410018+FIXPOLE 42....+00000007 43....+00000015 87....+00002000\n"
@@ -681,10 +631,7 @@ test "a USE takes the corner that holds its number in the end" with scenarios {
 }
 
 test "a FIXPOLE that begins at a USE is refused" with scenarios {
-  input = """
-    410001+UNITS 42....+M 43....+GON
-    110002+S1 84....+01000000 85....+02000000
-    410003+REF 21....+00000000 44....+00000000
+  input = opening + """
     110004+A 21....+00000000 22....+10000000 31....+00010000
     410005+BEGIN 42....+P
     410006+USE 11....+A
@@ -710,10 +657,7 @@ test "a stream with a USE still needs a shot" with scenarios {
 }
 
 test "a USE is warned of if it's unplaced, or outside any outline" with scenarios {
-  input = """
-    410001+UNITS 42....+M 43....+GON
-    110002+S1 84....+01000000 85....+02000000
-    410003+REF 21....+00000000 44....+00000000
+  input = opening + """
     110004+7 21....+00000000 22....+10000000 31....+00010000
     110005+8 21....+10000000 22....+10000000 31....+00000000
     110006+8 21....+10000000 22....+10000000 31....+00020000
@@ -760,10 +704,7 @@ test "the register gives each plot's area and sides" with scenarios {
 }
 
 test "every BEGIN is in the register, and only a closed outline is measured" with scenarios {
-  input = """
-    410001+UNITS 42....+M 43....+GON
-    110002+S1 84....+01000000 85....+02000000
-    410003+REF 21....+00000000 44....+00000000
+  input = opening + """
     110004+N 21....+00000000 22....+10000000 31....+00030000
     110005+E 21....+10000000 22....+10000000 31....+00040000
     110006+S 21....+20000000 22....+10000000 31....+00030000
@@ -838,10 +779,7 @@ test "every BEGIN is in the register, and only a closed outline is measured" wit
 }
 
 test "a boundary leaves out check shots, and keeps any other repeat" with scenarios {
-  input = """
-    410001+UNITS 42....+M 43....+GON
-    110002+S1 84....+01000000 85....+02000000
-    410003+REF 21....+00000000 44....+00000000
+  input = opening + """
     410004+BEGIN 42....+NEAR
     110005+A 21....+00000000 22....+10000000 31....+00030000
     110006+B 21....+10000000 22....+10000000 31....+00040000
@@ -954,11 +892,7 @@ test "the largest plot that a stream can give is measured exactly" with scenario
   })
 }
 
-const beside_an_incomplete_plot = """
-  410001+UNITS 42....+M 43....+GON
-  110002+S1 84....+01000000 85....+02000000 86....+00050000 88....+00001500
-  410003+REF 21....+00000000 44....+00000000
-  410004+POLE 87....+00001800
+const beside_an_incomplete_plot = opening_with_heights + """
   410005+BEGIN 42....+12/3
   110006+A 21....+00000000 22....+10000000 31....+00030000
   110007+B 21....+10000000 22....+10000000 31....+00040000
@@ -971,8 +905,6 @@ const beside_an_incomplete_plot = """
   410014+CLOSE
 
   """
-
-fn table_of(rows: [Text]) -> Text { header + rows.map(row => "{row}\n").join("") }
 
 test "one plot is shown with only the trouble that bears on it" with scenarios {
   input = beside_an_incomplete_plot
@@ -1019,11 +951,7 @@ test "the chosen plot keeps its own warnings" with scenarios {
 }
 
 test "the chosen plot keeps its void rows, and corrections from outside it" with scenarios {
-  input = """
-    410001+UNITS 42....+M 43....+GON
-    110002+S1 84....+01000000 85....+02000000 86....+00050000 88....+00001500
-    410003+REF 21....+00000000 44....+00000000
-    410004+POLE 87....+00001800
+  input = opening_with_heights + """
     110005+A 21....+00000000 22....+10000000 31....+00030000
     410006+BEGIN 42....+7
     410007+USE 11....+A
@@ -1053,11 +981,7 @@ test "the chosen plot keeps its void rows, and corrections from outside it" with
 }
 
 test "every outline with the chosen name is shown, even an open one" with scenarios {
-  input = """
-    410001+UNITS 42....+M 43....+GON
-    110002+S1 84....+01000000 85....+02000000 86....+00050000 88....+00001500
-    410003+REF 21....+00000000 44....+00000000
-    410004+POLE 87....+00001800
+  input = opening_with_heights + """
     410005+BEGIN 42....+P
     110006+A 21....+00000000 22....+10000000 31....+00030000
     110007+B 21....+10000000 22....+10000000 31....+00040000
@@ -1139,8 +1063,6 @@ test "a lost line outside the chosen plot is still warned of" with scenarios {
   })
 }
 
-const first_plot = neighbours.cut_text("410011+").0
-
 test "a corner that's struck out and shot again after the CLOSE is warned of" with scenarios {
   options = each("", "--only 12/3")
   input = "{first_plot}410011+VOID 42....+00000008\n"
@@ -1197,11 +1119,7 @@ test "settling a repeat by a VOID is warned of, and settling it by a USE isn't" 
 
 // B is shot again in its outline, X is only a USE, and no corner holds CHK or BAD.
 test "a VOID that takes no held number's shot from a plot isn't warned of" with scenarios {
-  input = """
-    410001+UNITS 42....+M 43....+GON
-    110002+S1 84....+01000000 85....+02000000 86....+00050000 88....+00001500
-    410003+REF 21....+00000000 44....+00000000
-    410004+POLE 87....+00001800
+  input = opening_with_heights + """
     110005+X 21....+05000000 22....+10000000 31....+00010000
     410006+BEGIN 42....+12/3
     110007+A 21....+00000000 22....+10000000 31....+00030000
@@ -1232,11 +1150,7 @@ test "a VOID that takes no held number's shot from a plot isn't warned of" with 
 }
 
 test "a stray shot that took one of the chosen plot's numbers is warned of" with scenarios {
-  input = """
-    410001+UNITS 42....+M 43....+GON
-    110002+S1 84....+01000000 85....+02000000 86....+00050000 88....+00001500
-    410003+REF 21....+00000000 44....+00000000
-    410004+POLE 87....+00001800
+  input = opening_with_heights + """
     110005+A 21....+35000000 22....+10000000 31....+00090000
     410006+BEGIN 42....+12/3
     110007+A 21....+00000000 22....+10000000 31....+00030000
