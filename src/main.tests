@@ -1,21 +1,20 @@
-import random
 import server/scenarios {
   CommandResult, check_all_or_nothing, read_file, read_file_bytes, run_command, write_file,
 }
-import ./days { Angle, Direction, Length, Line, Name, NearZero, Place, Sight, Small, Step, Units }
-import ./model
+import ./days { Name, Small, Step }
 import ./placing { Coordinate, Position }
+import ./streams {
+  begin, close, correction, metres, numbered, pole, reference, shot, station, stream, use,
+}
+import ./upload
+import ./words { Index }
 import ./scenes/samples {
   advice, break_advice, earlier_upload, first_plot, header, neighbours, not_an_upload, opening,
   opening_with_heights, register_header, rows_without_messages, table_of,
 }
-import ./streams {
-  begin, close, correction, metres, numbered, pole, reference, shot, station, stream, use,
-}
-import ./words { Index }
 
-fn with_tool(scene: fn()) { scenarios.run(main, autostart: false, scene) }
-fn decode(messages: [Text]) -> CommandResult { run_command("-", input: stream(messages)) }
+pub fn with_tool(scene: fn()) { scenarios.run(main, autostart: false, scene) }
+pub fn decode(messages: [Text]) -> CommandResult { run_command("-", input: stream(messages)) }
 
 test "a corner comes with its source messages, however the lines end" with scenarios {
   ending = each("\n", "\r\n", "\r")
@@ -1276,202 +1275,21 @@ test "--plots has no value to lose, so it may be given twice" with scenarios {
   })
 }
 
-// Puts # before each line that's refused, and runs the command again.
-fn check_against_model(take day: List<Line>) {
-  loop {
-    run = run_command("- --upload up.gsi", input: days.stream(day))
-    with_plots = run_command("- --plots --upload other.gsi", input: days.stream(day))
-    expect with_plots.stderr == run.stderr and with_plots.exit_code == run.exit_code
-    expect read_file("other.gsi") == read_file("up.gsi")
-
-    refused = List.filled_by(day.size, at => model.refusal(day, at))
-    if refused.all(why => why is none) {
-      check_output(run, with_plots.stdout, model.output(day))
-      for plot in Name.all { check_one_plot(day, plot) }
-      return
-    }
-
-    var stderr = ""
-    for at, refusal in refused {
-      why = refusal else continue
-      stderr.add("line {at + 1}: {why}\n")
-      day[at].step = :comment(none)
-    }
-
-    expect run == CommandResult { exit_code: 2, stderr: stderr + advice }
-    expect read_file("up.gsi") is none and with_plots.stdout == ""
-  }
-}
-
-fn check_output(run: CommandResult, register: Str, output: model.Output?) {
-  expected = output else {
-    expect run == CommandResult { exit_code: 2, stderr: "survey: the stream has no shots\n" }
-    expect register == ""
-    return
-  }
-
-  expect run.stdout == header + expected.rows
-  expect register == register_header + expected.register
-  expect run.stderr == expected.warnings
-  expect run.exit_code == if expected.warnings.is_empty() { 0 } else { 1 }
-  expect read_file("up.gsi") == expected.upload
-}
-
-fn check_one_plot(day: [Line], plot: Name) {
-  write_file("up.gsi", earlier_upload)
-  run = run_command("- --only {plot.spelling} --upload up.gsi", input: days.stream(day))
-  expected = model.output(day, plot)
-  if expected is not none and not day.any(line => line.step == :begin(plot)) {
-    stderr = "survey: the stream has no plot named {plot.spelling}\n"
-    expect run == CommandResult { exit_code: 2, stderr }
-    expect read_file("up.gsi") == earlier_upload
-    return
-  }
-
-  with_plots = run_command("- --only {plot.spelling} --plots", input: days.stream(day))
-  expect with_plots.stderr == run.stderr and with_plots.exit_code == run.exit_code
-  check_output(run, with_plots.stdout, expected)
-}
-
-fn setting_up() -> List<Step> {
-  [
-    :units(Units { is_feet: false, angle: :gon }),
-    :move(Place {
-      east: Length { size: 100 },
-      north: Length { size: 200 },
-      height: Length { size: 50 },
-      instrument: Length { size: 1 },
-    }),
-    :orient(Direction { circle: Angle { size: 10 }, target: :bearing(Angle { size: 30 }) }),
-    :pole(Length { size: 2 }),
-  ]
-}
-
-// Most steps are followed by a shot, so that even a short day shows what its steps did.
-test "any day's table, warnings and upload agree with the model" (
-  starts_set_up: Bool,
-  generated: List<(Step, Sight?)>,
-) with scenarios {
-  var steps = if starts_set_up { setting_up() } else { List<Step>() }
-  for (step, sight) in generated {
-    steps.push(step)
-    if sight is some(taken) { steps.push(:shoot(taken)) }
-  }
-
-  with_tool(() => check_against_model(days.from_steps(steps)))
-}
-
-// The numbers jump far more often here, to where they wrap, and with no comment in between.
-test "a day whose numbers keep breaking agrees with the model" (
-  sight: Sight,
-  generated: List<(Step, NearZero?, NearZero?)>,
-) with scenarios {
-  var steps = setting_up()
-  for (step, number, shot_number) in generated {
-    if number is some(next) { steps.push(:comment(:to(next))) }
-    steps.push(step)
-    if shot_number is some(next) { steps.push(:comment(:to(next))) }
-    steps.push(:shoot(sight))
-  }
-
-  day = days.from_steps(steps).filter(line => line.step is not :comment(_))
-  with_tool(() => check_against_model(day))
-}
-
-// There are eight stones round the station. The distances come in steps of 62 mm, so that a repeat
-// may be a check shot or not.
-fn shot_of(stone: Int, edit rng: random.Rng) -> Step {
-  :shoot(Sight {
-    name: Name.all[stone % 4],
-    circle: Angle { size: stone * 50 },
-    zenith: Angle { size: 100 },
-    distance: Length { size: 300 + rng.below(4) * 5, unit: :metre_5 },
-    pole: none,
-  })
-}
-
-// The days above seldom close a plot.
-test "a village of plots agrees with the model" (seed: u64, between: [Step?; 5]) with scenarios {
-  var rng = random.new(seed), steps = setting_up()
-  for at, afterwards in between {
-    steps.push(:begin(Name.all[at % 4]))
-    for _ in 0..3 + rng.below(4) {
-      stone = rng.below(8)
-      steps.push(
-        if rng.below(3) == 0 { :use(Name.all[stone % 4]) } else { shot_of(stone, edit rng) }
-      )
-    }
-
-    steps.push(:close)
-    if afterwards is some(step) { steps.push(step) }
-  }
-
-  with_tool(() => check_against_model(days.from_steps(steps)))
-}
-
-type Stone = Int where 0 <= it < 8
-type Pick = Int where 0 <= it < 20
-type Fieldwork = begin(Name) | close | shoot(Stone) | use(Name) | void(Pick) | rename(Pick, Name)
-
-// These days have only what decides which numbers a plot has, and a VOID strikes out just one row.
-test "plots that lose and regain their numbers agree with the model" (
-  seed: u64,
-  work: [Fieldwork; 16],
-) with scenarios {
-  var rng = random.new(seed), steps = setting_up() + [:begin(:seven)]
-  for stone in 0..3 { steps.push(shot_of(stone, edit rng)) }
-  for item in work {
-    steps.push(match item {
-      :begin(plot) => :begin(plot)
-      :close => :close
-      :shoot(stone) => shot_of(stone, edit rng)
-      :use(point) => :use(point)
-      :void(pick) => :fix(:void, pick, pick)
-      :rename(pick, point) => :fix(:rename(point), pick, pick)
-    })
-  }
-
-  with_tool(() => check_against_model(days.from_steps(steps)))
-}
-
-type Heading = Int where 0 <= it < 3
-type Sighting = move | orient(Heading) | shoot | use | void(Pick) | fix(Pick, Heading)
-
-fn direction_for(heading: Heading) -> Direction {
-  Direction { circle: Angle { size: 10 }, target: :bearing(Angle { size: 30 + heading * 150 }) }
-}
-
-// These days have only what decides which REFs are compared, and their REFs often agree.
-test "stations with many REFs agree with the model" (seed: u64, work: [Sighting; 16])
-    with scenarios {
-  var rng = random.new(seed), steps = setting_up() + [:begin(:seven), shot_of(0, edit rng), :close]
-  for item in work {
-    steps.push(match item {
-      :move => setting_up()[1]
-      :orient(heading) => :orient(direction_for(heading))
-      :shoot => shot_of(rng.below(8), edit rng)
-      :use => :use(:seven)
-      :void(pick) => :fix(:void, pick, pick)
-      :fix(pick, heading) => :fix(:direction(direction_for(heading)), pick, pick)
-    })
-  }
-
-  with_tool(() => check_against_model(days.from_steps(steps)))
-}
+type Mark = Int where 0 <= it < 8
 
 // One of eight marks round a station at 500, 500, given by its coordinates or by its bearing.
-data Backsight { stone: Stone, is_mark: Bool }
+data Backsight { mark: Mark, is_mark: Bool }
 
 // `zero` is the bearing that it gives the circle's zero, in units of 0.00001 gon.
 fn Backsight.message(self, zero: Int) -> Text {
   ways = [0, 1, 1, 1, 0, -1, -1, -1]
   target = if @is_mark {
-    "{metres(81, 500 + 70 * ways[@stone])} {metres(82, 500 + 70 * ways[(@stone + 2) % 8])}"
+    "{metres(81, 500 + 70 * ways[@mark])} {metres(82, 500 + 70 * ways[(@mark + 2) % 8])}"
   } else {
-    streams.gon(44, @stone * 50)
+    streams.gon(44, @mark * 50)
   }
 
-  circle = (@stone * 5_000_000 - zero).floor_mod(40_000_000)
+  circle = (@mark * 5_000_000 - zero).floor_mod(40_000_000)
   "41NNNN+REF 21...2+{circle.zero_pad(8)} {target}"
 }
 
