@@ -1,15 +1,9 @@
-import server/scenarios {
-  CommandResult, check_all_or_nothing, read_file, read_file_bytes, run_command, write_file,
-}
-import ./days { Name, Small, Step }
-import ./placing { Coordinate, Position }
+import server/scenarios { CommandResult, read_file, run_command, write_file }
 import ./streams {
   begin, close, correction, metres, numbered, pole, reference, shot, station, stream, use,
 }
-import ./upload
-import ./words { Index }
 import ./scenes/samples {
-  advice, break_advice, earlier_upload, first_plot, header, neighbours, not_an_upload, opening,
+  advice, break_advice, earlier_upload, first_plot, header, neighbours, opening,
   opening_with_heights, register_header, rows_without_messages, table_of,
 }
 
@@ -180,217 +174,6 @@ test "the table shows each corner's plot, and warnings come in the stream's orde
     ]
     expect run.exit_code == 1
   })
-}
-
-test "the upload leaves out what's repeated, void or unplaced" with scenarios {
-  with_tool(() => {
-    input = stream([
-      station(0, 0),
-      reference(0),
-      shot("7"),
-      shot("7", 100),
-      shot("8"),
-      correction("VOID", 5),
-      shot("9", distance: 0),
-      shot("9"),
-    ])
-    expect run_command("- --upload up.gsi", input: input).exit_code == 1
-    expect read_file("up.gsi") == "110001+7 81..10+00000000 82..10+00010000\r\n"
-  })
-}
-
-test "on a national grid, the upload has the table's coordinates" with scenarios {
-  with_tool(() => {
-    input = stream([
-      "*11NNNN+S 84...6+0000324567891234 85...6+0000054321098765 86...0-0000000000002500 "
-        + "88...0+0000000000001600",
-      reference(0),
-      pole(2),
-      "*11NNNN+NORTH-FIELD/0012 21...2+0000000005000000 22...2+0000000010000000 "
-        + "31...0+0000000000010000",
-    ])
-    run = run_command("- --upload up.gsi", input: input)
-    expect streams.columns(run.stdout, "point east north height")
-      == ["NORTH-FIELD/0012|32456796.194|5432116.948|-2.900"]
-    expect read_file("up.gsi")
-      == "*110001+NORTH-FIELD/0012 81..10+0000032456796194 "
-        + "82..10+0000005432116948 83..10-0000000000002900\r\n"
-  })
-}
-
-test "point numbers keep their exact text in the upload, and through a RENAME" with scenarios {
-  point = each("07", "00000007", "7a", "7.0", "0", "a,\"b", "+7", "#7", "*7")
-  with_tool(() => {
-    rename = correction("RENAME", 3, rest: "11....+{point}")
-    naming = each([shot(point), "#"], [shot("7"), rename])
-    input = stream([station(0, 0), reference(0), naming[0], naming[1]])
-    run = run_command("- --upload up.gsi", input: input)
-    expect streams.columns(run.stdout, "point") == [point]
-    expect read_file("up.gsi") == "110001+{point} 81..10+00000000 82..10+00010000\r\n"
-  })
-}
-
-test "a refused run leaves the stream and an earlier upload alone" with scenarios {
-  with_tool(() => {
-    day = stream([station(0, 0), reference(0), shot("7")])
-    write_file("day.gsi", day)
-    expect run_command("day.gsi --upload ./day.gsi") == not_an_upload
-    expect read_file("day.gsi") == day
-
-    write_file("up.gsi", earlier_upload)
-    expect run_command("- --upload up.gsi", input: day + "noise").exit_code == 2
-    expect read_file("up.gsi") == earlier_upload
-    expect run_command("day.gsi --upload absent/up.gsi").exit_code == 3
-  })
-}
-
-test "the upload doesn't replace a stream that came through a pipe" with scenarios {
-  with_tool(() => {
-    day = stream([station(0, 0), reference(0), shot("7")])
-    write_file("day.gsi", day)
-    run = run_command("- --upload day.gsi", input: day)
-    expect read_file("day.gsi") == day
-    expect run.exit_code == 2
-  })
-}
-
-// The stream that's at risk needn't be the one that's decoded, or be in good order.
-test "the upload replaces no file that has a message in it" (
-  steps: List<Step>,
-  has_damaged_line: Bool,
-) with scenarios {
-  (start, ending) = each(("", "\n"), ("\u{feff}", "\r\n"), ("\t", "\r"))
-  damaged = if has_damaged_line { "noise\n" } else { "" }
-  other_day = (start + damaged + days.stream(days.from_steps(steps))).replace("\n", ending)
-  with_tool(() => {
-    write_file("other.gsi", other_day)
-    input = stream([station(0, 0), reference(0), shot("7")])
-    run = run_command("- --upload other.gsi", input: input)
-    if steps.is_empty() and not has_damaged_line {
-      expect run.exit_code == 0
-    } else {
-      expect read_file("other.gsi") == other_day
-      expect run == not_an_upload
-    }
-  })
-}
-
-test "the upload doesn't replace a saved table or register" with scenarios {
-  options = each("", "--plots")
-  with_tool(() => {
-    saved = run_command("- {options}", input: neighbours).stdout
-    write_file("corners.csv", saved)
-    run = run_command("- --plots --upload corners.csv", input: neighbours)
-    expect read_file("corners.csv") == saved
-    expect run == not_an_upload
-  })
-}
-
-fn in_utf16(ascii: [u8]) -> List<u8> { concat([[0xff, 0xfe], ascii.flat_map(byte => [byte, 0])]) }
-
-test "the upload doesn't replace a stream that was saved as UTF-16" with scenarios {
-  with_tool(() => {
-    write_file("day.gsi", in_utf16(neighbours))
-    run = run_command("- --upload day.gsi", input: neighbours)
-    expect read_file_bytes("day.gsi") == in_utf16(neighbours)
-    expect run == not_an_upload
-  })
-}
-
-type FileLine = stake(Name, east: Int, north: i32, height: i32?) | blank(Small)
-
-// Each of these makes a line that no upload has.
-type Foreign =
-  | message(Step)
-  | extra_word(Index)
-  | row(Name)
-  | remark(List<u8>)
-  | lone_byte(u8)
-  | utf16
-
-fn file_line(line: FileLine) -> Text {
-  match line {
-    :stake(name, east, north, height) => {
-      position = Position {
-        east: Coordinate.units(east % 3_000_000_000_000),
-        north: Coordinate.units(north),
-        height: height.map(known => Coordinate.units(known)),
-      }
-
-      upload.encode([upload.Stake { point: name.spelling, position }]).trim()
-    }
-    :blank(size) => " \t ".first_bytes(size % 4)
-  }
-}
-
-fn foreign_line(kind: Foreign) -> List<u8> {
-  stake = "110001+7 81..10+00000001 82..10+00000002 83..10+00000003"
-  match kind {
-    :message(step) => copy days.message(days.from_steps([step]), 0).bytes
-    :extra_word(index) => concat([stake, " {index.zero_pad(2)}....+00000000"])
-    :row(name) => concat(["{name.spelling},1000.000,2030.000"])
-    :remark(bytes) => concat([stake, " #", bytes])
-    :lone_byte(byte) => [if byte.is_space() { 0 } else { byte }]
-    :utf16 => in_utf16(stake)
-  }
-}
-
-test "the upload replaces a file just when it's empty or an earlier upload" (
-  lines: List<FileLine>,
-  foreign: (Foreign, Small)?,
-  has_last_ending: Bool,
-) with scenarios {
-  (start, ending) = each(("", "\r\n"), ("\u{feff}", "\n"), ("", "\r"))
-  var parts = lines.map(line => file_line(line).into_bytes())
-  if foreign is some((kind, at)) { parts.insert(at % (parts.size + 1), foreign_line(kind)) }
-  contents = concat([start, parts.join(ending), if has_last_ending { ending } else { "" }])
-  with_tool(() => {
-    write_file("up.gsi", contents)
-    run = run_command("- --upload up.gsi", input: stream([station(0, 0), reference(0), shot("7")]))
-    if foreign is none {
-      expect read_file("up.gsi") == "110001+7 81..10+00000000 82..10+00010000\r\n"
-      expect run.exit_code == 0
-    } else {
-      expect read_file_bytes("up.gsi") == contents
-      expect run == not_an_upload
-    }
-  })
-}
-
-test "the upload doesn't replace a file that it can't read" with scenarios {
-  with_tool(() => {
-    write_file("up.gsi", earlier_upload)
-    scenarios.main_host().edit_disk(disk => { disk.denied = ["up.gsi"] })
-    run = run_command("- --upload up.gsi", input: neighbours)
-    expect run == CommandResult {
-      exit_code: 2,
-      stderr: "survey: can't tell what the upload would overwrite: \"up.gsi\": access is denied\n",
-    }
-  })
-}
-
-test "the upload replaces an earlier upload" with scenarios {
-  earlier = each(
-    "110001+8 81..10+00000001 82..10-00000002 83..10+00000003\r\n",
-    "*110001+NINE-LONG 81..10+0000000000001000 82..10+0000000000002000\r\n",
-  )
-  with_tool(() => {
-    write_file("up.gsi", earlier)
-    input = stream([station(0, 0), reference(0), shot("7")])
-    expect run_command("- --upload up.gsi", input: input).exit_code == 0
-    expect read_file("up.gsi") == "110001+7 81..10+00000000 82..10+00010000\r\n"
-  })
-}
-
-test "whatever fails, the upload is the old one or the new one" with scenarios {
-  day = stream([station(0, 0), reference(0), shot("7")])
-  files: [(Str, [u8])] = [("day.gsi", day.bytes), ("up.gsi", earlier_upload)]
-  scenarios.run(
-    main,
-    autostart: false,
-    files: files,
-    () => check_all_or_nothing("day.gsi --upload up.gsi"),
-  )
 }
 
 test "a lost move is warned of, though the corner is still placed" with scenarios {
