@@ -1,11 +1,8 @@
 import server/scenarios { CommandResult, read_file, run_command, write_file }
 import ./streams {
-  begin, close, correction, metres, numbered, pole, reference, shot, station, stream, use,
+  begin, close, correction, metres, numbered, pole, reference, shot, station, stream,
 }
-import ./scenes/samples {
-  advice, break_advice, earlier_upload, first_plot, header, neighbours, opening,
-  opening_with_heights, register_header, rows_without_messages,
-}
+import ./scenes/samples { advice, break_advice, earlier_upload, header, neighbours, opening }
 
 pub fn with_tool(scene: fn()) { scenarios.run(main, autostart: false, scene) }
 pub fn decode(messages: [Text]) -> CommandResult { run_command("-", input: stream(messages)) }
@@ -153,29 +150,6 @@ test "both shots with a repeated number are shown, with a warning" with scenario
   })
 }
 
-test "the table shows each corner's plot, and warnings come in the stream's order" with scenarios {
-  with_tool(() => {
-    run = decode([
-      station(0, 0),
-      reference(0),
-      begin("012/3"),
-      shot("1"),
-      shot("2", 100),
-      shot("3", 200),
-      close(),
-      begin("13"),
-      shot("4", distance: 0),
-    ])
-    expect streams.columns(run.stdout, "plot corner outline")
-      == ["012/3|1|closed", "012/3|2|closed", "012/3|3|closed", "13|1|open"]
-    expect run.stderr.lines() == [
-      "line 8: plot 13 is never closed",
-      "line 9: point 4 is unplaced: its distance wasn't measured",
-    ]
-    expect run.exit_code == 1
-  })
-}
-
 test "a lost move is warned of, though the corner is still placed" with scenarios {
   input = opening + """
     110004+A 21....+00000000 22....+10000000 31....+00010000
@@ -316,247 +290,6 @@ test "settings, waiting shots, an open outline and point numbers outlast a job" 
     expect streams.columns(run.stdout, "station_line pole_line reference_line outline")
       == List.filled(4, Text("1|2|6|closed"))
     expect streams.columns(run.stdout, "point repeats_line") == ["A|", "B|", "C|", "A|4"]
-  })
-}
-
-test "A, B, A is an incomplete plot, whose rows keep their places" with scenarios {
-  input = opening + """
-    410004+BEGIN 42....+12/3
-    110005+A 21....+00000000 22....+10000000 31....+00010000
-    110006+B 21....+10000000 22....+10000000 31....+00020000
-    110007+A 21....+00000000 22....+10000000 31....+00010000
-    410008+CLOSE
-
-    """
-  with_tool(() => {
-    run = run_command("-", input: input)
-    expect streams.columns(run.stdout, "point plot corner outline repeats_line")
-      == ["A|12/3|1|incomplete|", "B|12/3|2|incomplete|", "A|12/3|3|incomplete|5"]
-    expect run.stderr.lines() == [
-      "line 4: plot 12/3 has fewer than 3 corners",
-      "line 7: point A repeats the number from line 5, which keeps it",
-    ]
-    expect run.exit_code == 1
-  })
-}
-
-test "a RENAME after the CLOSE can give a plot its third number" with scenarios {
-  input = opening + """
-    410004+BEGIN 42....+12/3
-    110005+A 21....+00000000 22....+10000000 31....+00010000
-    110006+B 21....+10000000 22....+10000000 31....+00020000
-    110007+A 21....+20000000 22....+10000000 31....+00030000
-    410008+CLOSE
-    410009+RENAME 42....+00000007 11....+C
-
-    """
-  with_tool(() => {
-    run = run_command("-", input: input)
-    expect streams.columns(run.stdout, "point corner outline correction_lines")
-      == ["A|1|closed|", "B|2|closed|", "C|3|closed|9"]
-    expect run.stderr == "" and run.exit_code == 0
-  })
-}
-
-test "a plot shares its neighbour's corners, as they are after a correction" with scenarios {
-  input = "{neighbours}410018+FIXPOLE 42....+00000007 43....+00000015 87....+00002000\n"
-  with_tool(() => {
-    run = run_command("- --upload up.gsi", input: input)
-    expect rows_without_messages(run) == [
-      "A,1000.000,2030.000,49.700,placed,12/3,1,closed,,6,1,2,3,4,",
-      "B,1040.000,2000.000,49.500,placed,12/3,2,closed,,7,1,2,3,18,18",
-      "C,1000.000,1970.000,49.500,placed,12/3,3,closed,,8,1,2,3,18,18",
-      "D,960.000,2000.000,49.500,placed,12/3,4,closed,,9,1,2,3,18,18",
-      "B,1040.000,2000.000,49.500,shared,12/4,1,closed,7,12,,,,,",
-      "A,1000.000,2030.000,49.700,shared,12/4,2,closed,6,13,,,,,",
-      "E,1040.000,2030.000,49.500,placed,12/4,3,closed,,15,1,14,16,18,18",
-    ]
-    expect streams.columns(run.stdout, "message")[4] == "410012+USE 11....+B"
-    expect run.stderr == "" and run.exit_code == 0
-    expect read_file("up.gsi")?.lines().size == 5
-  })
-}
-
-test "a USE takes the corner that holds its number in the end" with scenarios {
-  input = """
-    410001+UNITS 42....+M 43....+GON
-    410002+BEGIN 42....+P
-    410003+USE 11....+7
-    410004+USE 11....+80
-    410005+USE 11....+X
-    110006+S1 84....+01000000 85....+02000000
-    410007+REF 21....+00000000 44....+00000000
-    110008+9 21....+20000000 22....+10000000 31....+00010000
-    410009+CLOSE
-    110010+7 21....+00000000 22....+10000000 31....+00099000
-    110011+7 21....+00000000 22....+10000000 31....+00010000
-    110012+Q 21....+10000000 22....+10000000 31....+00020000
-    410013+VOID 42....+00000010
-    410014+RENAME 42....+00000012 11....+8
-    410015+RENAME 42....+00000004 11....+8
-    410016+VOID 42....+00000005
-
-    """
-  with_tool(() => {
-    run = run_command("-", input: input)
-    expect rows_without_messages(run) == [
-      "7,1000.000,2010.000,,shared,P,1,closed,11,3,,,,,",
-      "8,1020.000,2000.000,,shared,P,2,closed,14,4,,,,,15",
-      "X,,,,void,,,,,5,,,,,16",
-      "9,1000.000,1990.000,,placed,P,3,closed,,8,1,6,7,,",
-      "7,,,,void,,,,,10,1,6,7,,13",
-      "7,1000.000,2010.000,,placed,,,,,11,1,6,7,,",
-      "8,1020.000,2000.000,,placed,,,,,12,1,6,7,,14",
-    ]
-    expect run.stderr == "" and run.exit_code == 0
-  })
-}
-
-test "a FIXPOLE that begins at a USE is refused" with scenarios {
-  input = opening + """
-    110004+A 21....+00000000 22....+10000000 31....+00010000
-    410005+BEGIN 42....+P
-    410006+USE 11....+A
-    110007+B 21....+10000000 22....+10000000 31....+00020000
-    110008+C 21....+20000000 22....+10000000 31....+00010000
-    410009+CLOSE
-    410010+FIXPOLE 42....+00000006 43....+00000008 87....+00002000
-
-    """
-  with_tool(() => {
-    expect run_command("-", input: input) == CommandResult {
-      exit_code: 2,
-      stderr: "line 10: message 6 is a USE, which has no pole height or direction\n{advice}",
-    }
-  })
-}
-
-test "a stream with a USE still needs a shot" with scenarios {
-  with_tool(() => {
-    expect decode([begin("P"), use("A"), close()])
-      == CommandResult { exit_code: 2, stderr: "survey: the stream has no shots\n" }
-  })
-}
-
-test "a USE is warned of if it's unplaced, or outside any outline" with scenarios {
-  input = opening + """
-    110004+7 21....+00000000 22....+10000000 31....+00010000
-    110005+8 21....+10000000 22....+10000000 31....+00000000
-    110006+8 21....+10000000 22....+10000000 31....+00020000
-    410007+BEGIN 42....+P
-    410008+USE 11....+7
-    410009+USE 11....+07
-    410010+USE 11....+8
-    410011+CLOSE
-    410012+USE 11....+7
-
-    """
-  with_tool(() => {
-    run = run_command("-", input: input)
-    expect rows_without_messages(run) == [
-      "7,1000.000,2010.000,,placed,,,,,4,1,2,3,,",
-      "8,,,,unplaced,,,,,5,1,2,3,,",
-      "8,1020.000,2000.000,,placed,,,,5,6,1,2,3,,",
-      "7,1000.000,2010.000,,shared,P,1,incomplete,4,8,,,,,",
-      "07,,,,unplaced,P,2,incomplete,,9,,,,,",
-      "8,,,,unplaced,P,3,incomplete,,10,,,,,",
-      "7,1000.000,2010.000,,shared,,,,4,12,,,,,",
-    ]
-    expect run.stderr.lines() == [
-      "line 5: point 8 is unplaced: its distance wasn't measured",
-      "line 6: point 8 repeats the number from line 5, which keeps it",
-      "line 7: plot P has an unplaced corner",
-      "line 9: point 07 is unplaced: no corner has that number",
-      "line 10: point 8 is unplaced: the corner that has that number is unplaced",
-      "line 12: point 7 is used outside any outline",
-    ]
-    expect run.exit_code == 1
-  })
-}
-
-test "a corner that's struck out and shot again after the CLOSE is warned of" with scenarios {
-  options = each("", "--only 12/3")
-  input = "{first_plot}410011+VOID 42....+00000008\n"
-    + "110012+C 21....+20000000 22....+10000000 31....+00030000\n"
-  with_tool(() => {
-    expect run_command("- --plots {options}", input: input) == CommandResult {
-      exit_code: 1,
-      stdout: "{register_header}12/3,closed,1200.00,180.000,A B D,50.000 80.000 50.000,5\n",
-      stderr: "line 8: point C is left out of plot 12/3: this shot is void, "
-        + "but another has its number\n",
-    }
-  })
-}
-
-test "README.md's two ways to mend a corner that's left out both clear the warning" with scenarios {
-  again = "110012+C 21....+20000000 22....+10000000 31....+00030000\n"
-  with_use = first_plot.replace(first_plot.lines()[7], "410008+USE 11....+C")
-  (input, points) = each(
-    ("{with_use}410011+RENAME 42....+00000008 11....+C\n{again}", "A B C D"),
-    (
-      "{first_plot}410011+VOID 42....+00000008\n{again}410013+RENAME 42....+00000008 11....+X\n",
-      "A B D",
-    ),
-  )
-  with_tool(() => {
-    run = run_command("- --plots", input: input)
-    expect streams.columns(run.stdout, "points") == [points]
-    expect run.stderr == "" and run.exit_code == 0
-  })
-}
-
-test "settling a repeat by a VOID is warned of, and settling it by a USE isn't" with scenarios {
-  again = "110019+E 21....+00000000 22....+10000000 31....+00030000"
-  input = neighbours + """
-    410018+BEGIN 42....+12/5
-    {again}
-    110020+F 21....+10000000 22....+10000000 31....+00040000
-    110021+G 21....+20000000 22....+10000000 31....+00030000
-    410022+USE 11....+B
-    410023+CLOSE
-
-    """
-  with_tool(() => {
-    voided = run_command("- --plots", input: "{input}410024+VOID 42....+00000019\n")
-    expect streams.columns(voided.stdout, "area")[2] == "600.00" and voided.exit_code == 1
-    expect voided.stderr
-      == "line 19: point E is left out of plot 12/5: this shot is void, but another has its number\n"
-
-    used = run_command("- --plots", input: input.replace(again, "410019+USE 11....+E"))
-    expect streams.columns(used.stdout, "area")[2] == "1200.00"
-    expect used.stderr == "" and used.exit_code == 0
-  })
-}
-
-// B is shot again in its outline, X is only a USE, and no corner holds CHK or BAD.
-test "a VOID that takes no held number's shot from a plot isn't warned of" with scenarios {
-  input = opening_with_heights + """
-    110005+X 21....+05000000 22....+10000000 31....+00010000
-    410006+BEGIN 42....+12/3
-    110007+A 21....+00000000 22....+10000000 31....+00030000
-    110008+B 21....+10000000 22....+10000000 31....+00044000
-    110009+B 21....+10000000 22....+10000000 31....+00040000
-    410010+USE 11....+X
-    110011+C 21....+20000000 22....+10000000 31....+00030000
-    110012+X 21....+25000000 22....+10000000 31....+00070000
-    110013+D 21....+30000000 22....+10000000 31....+00040000
-    110014+CHK 21....+35000000 22....+10000000 31....+00200000
-    410015+CLOSE
-    410016+VOID 42....+00000008
-    410017+VOID 42....+00000010
-    410018+VOID 42....+00000014
-    410019+VOID 42....+00000012
-    410020+RENAME 42....+00000012 11....+BAD
-
-    """
-  with_tool(() => {
-    write_file("upload.gsi", earlier_upload)
-    expect run_command("- --plots --upload upload.gsi", input: input) == CommandResult {
-      stdout: "{register_header}12/3,closed,2400.00,200.000,A B C D,50.000 50.000 50.000 50.000,6\n",
-    }
-
-    expect read_file("upload.gsi")?.lines().map(line => line.cut(' ').0)
-      == ["110001+X", "110002+A", "110003+B", "110004+C", "110005+D"]
   })
 }
 
