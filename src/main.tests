@@ -1,8 +1,8 @@
 // The command line. The other tests that run the whole program are in scenes/, a subject to a file.
 
 import server/scenarios { CommandResult, read_file, run_command, write_file }
-import ./streams { stream }
 import ./scenes/samples { earlier_upload, neighbours }
+import ./streams { stream }
 
 pub fn with_tool(scene: fn()) { scenarios.run(main, autostart: false, scene) }
 pub fn decode(messages: [Text]) -> CommandResult { run_command("-", input: stream(messages)) }

@@ -3,7 +3,7 @@
 import server/scenarios { CommandResult, read_file, run_command }
 import ../main { decode, with_tool }
 import ../streams { begin, close, numbered, pole, reference, shot, station, stream }
-import ./samples { advice, break_advice, opening }
+import ./samples { advice, break_advice, opening, opening_with_heights, rows_without_messages }
 
 test "numbers run on by one, or from 9999 to 0 or 1, and any other step is a break" with scenarios {
   before = each(0, 1, 2, 9998, 9999)
@@ -144,6 +144,24 @@ test "a step from 9999 to 3 is a break in the same job" with scenarios {
     expect streams.columns(run.stdout, "point status correction_lines")
       == ["A|placed|", "B|void|7", "C|void|7"]
     expect run.stderr == "line 6: message 3 follows message 9999: {break_advice}"
+    expect run.exit_code == 1
+  })
+}
+
+test "a break is the first warning on its line" with scenarios {
+  input = opening_with_heights + """
+    110005+A 21....+00000000 22....+10000000 31....+00030000
+    110007+A 21....+00000000 22....+10000000 31....+00000000
+
+    """
+  with_tool(() => {
+    run = run_command("-", input: input)
+    expect rows_without_messages(run)
+      == ["A,1000.000,2030.000,49.700,placed,,,,,5,1,2,3,4,", "A,,,,unplaced,,,,5,6,1,2,3,4,"]
+    expect run.stderr
+      == "line 6: message 7 follows message 5: {break_advice}"
+        + "line 6: point A is unplaced: its distance wasn't measured\n"
+        + "line 6: point A repeats the number from line 5, which keeps it\n"
     expect run.exit_code == 1
   })
 }

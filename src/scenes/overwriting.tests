@@ -160,3 +160,12 @@ test "the upload replaces a file just when it's empty or an earlier upload" (
     }
   })
 }
+
+test "a day with nothing placed replaces an earlier upload with an empty one" with scenarios {
+  with_tool(() => {
+    write_file("up.gsi", earlier_upload)
+    expect run_command("- --upload up.gsi", input: stream([station(0, 0), shot("7")])).exit_code
+      == 1
+    expect read_file("up.gsi") == ""
+  })
+}

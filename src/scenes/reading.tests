@@ -3,7 +3,7 @@
 import server/scenarios { CommandResult, run_command, write_file }
 import ../main { decode, with_tool }
 import ../streams { pole, reference, shot, station, stream }
-import ./samples { advice, header }
+import ./samples { advice, header, opening_with_heights }
 
 test "a corner comes with its source messages, however the lines end" with scenarios {
   ending = each("\n", "\r\n", "\r")
@@ -90,6 +90,18 @@ test "a correction that was cut short after its first end is refused" with scena
     expect run_command("-", input: "{whole}410005+VOID 42....+00000003") == CommandResult {
       exit_code: 2,
       stderr: "line 5: the line has no ending, so it may have been cut short\n{advice}",
+    }
+  })
+}
+
+test "a damaged line and a last line with no ending are both listed" with scenarios {
+  input = opening_with_heights.replace("87....+00001800", "87....+0001800")
+    + "110005+A 21....+00000000 22....+10000000 31....+00030000"
+  with_tool(() => {
+    expect run_command("-", input: input) == CommandResult {
+      exit_code: 2,
+      stderr: "line 4: word 87 should have 8 digits\n"
+        + "line 5: the line has no ending, so it may have been cut short\n{advice}",
     }
   })
 }

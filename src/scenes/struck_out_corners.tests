@@ -3,7 +3,10 @@
 import server/scenarios { CommandResult, read_file, run_command, write_file }
 import ../main { with_tool }
 import ../streams
-import ./samples { earlier_upload, first_plot, neighbours, opening_with_heights, register_header }
+import ./samples {
+  earlier_upload, first_plot, neighbours, opening_with_heights, register_header,
+  rows_without_messages,
+}
 
 test "a corner that's struck out and shot again after the CLOSE is warned of" with scenarios {
   options = each("", "--only 12/3")
@@ -88,5 +91,50 @@ test "settling a repeat by a VOID is warned of, and settling it by a USE isn't" 
     used = run_command("- --plots", input: input.replace(again, "410019+USE 11....+E"))
     expect streams.columns(used.stdout, "area")[2] == "1200.00"
     expect used.stderr == "" and used.exit_code == 0
+  })
+}
+
+// The pole goes up to 2.5 m at C, which is struck out and shot again after the CLOSE.
+const with_a_new_pole = opening_with_heights + """
+  410005+BEGIN 42....+12/3
+  110006+A 21....+00000000 22....+10000000 31....+00030000
+  110007+B 21....+10000000 22....+10000000 31....+00040000
+  110008+C 21....+20000000 22....+10000000 31....+00033000 87....+00002500
+  110009+D 21....+30000000 22....+10000000 31....+00040000
+  410010+CLOSE
+  410011+VOID 42....+00000008
+  110012+C 21....+20000000 22....+10000000 31....+00030000
+
+  """
+
+test "a void shot's pole height still holds for the later shots" with scenarios {
+  with_tool(() => {
+    run = run_command("-", input: with_a_new_pole)
+    expect rows_without_messages(run) == [
+      "A,1000.000,2030.000,49.700,placed,12/3,1,closed,,6,1,2,3,4,",
+      "B,1040.000,2000.000,49.700,placed,12/3,2,closed,,7,1,2,3,4,",
+      "C,,,,void,,,,,8,1,2,3,8,11",
+      "D,960.000,2000.000,49.000,placed,12/3,3,closed,,9,1,2,3,8,",
+      "C,1000.000,1970.000,49.000,placed,,,,,12,1,2,3,8,",
+    ]
+    expect run.stderr
+      == "line 8: point C is left out of plot 12/3: this shot is void, but another has its number\n"
+    expect run.exit_code == 1
+  })
+}
+
+test "a USE in a shot's place loses its pole height, unless word 87 moves to the next shot"
+    with scenarios {
+  (moved_word, height) = each(("", "49.700"), (" 87....+00002500", "49.000"))
+  lines = with_a_new_pole.lines()
+  input = with_a_new_pole
+    .replace(lines[7], "410008+USE 11....+C")
+    .replace(lines[8], "{lines[8]}{moved_word}")
+    .replace(lines[10], "410011+RENAME 42....+00000008 11....+C")
+  with_tool(() => {
+    run = run_command("-", input: input)
+    expect streams.columns(run.stdout, "point height")
+      == ["A|49.700", "B|49.700", "C|{height}", "D|{height}", "C|{height}"]
+    expect run.stderr == "" and run.exit_code == 0
   })
 }

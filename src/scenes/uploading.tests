@@ -1,9 +1,9 @@
 // What the upload holds, and that it is saved whole or not at all.
 
-import server/scenarios { check_all_or_nothing, read_file, run_command }
+import server/scenarios { CommandResult, check_all_or_nothing, read_file, run_command, write_file }
 import ../main { with_tool }
 import ../streams { correction, pole, reference, shot, station, stream }
-import ./samples { earlier_upload }
+import ./samples { earlier_upload, table_of }
 
 test "the upload leaves out what's repeated, void or unplaced" with scenarios {
   with_tool(() => {
@@ -62,4 +62,33 @@ test "whatever fails, the upload is the old one or the new one" with scenarios {
     files: files,
     () => check_all_or_nothing("day.gsi --upload up.gsi"),
   )
+}
+
+test "a day from an editor, with wide lines and odd names, is decoded and uploaded" with scenarios {
+  day = """
+    \u{feff}# north field
+    410001+UNITS 42....+M 43....+GON
+    *110002+S1 84....+0000000512345678 85....+0000005412345678 86....-0000000000002500 88....+0000000000001500
+    410003+REF 21....+00000000 44....+00000000
+    410004+POLE 87....+00001800
+
+    *110005+NORTH-FIELD/0012 21....+0000000010000000 22....+0000000010000000 31....+0000000000040000
+    110006+a,"b 21....+20000000 22....+10000000 31....+00030000
+
+    """
+  with_tool(() => {
+    write_file("day.gsi", day.replace("\n", "\r\n"))
+    expect run_command("day.gsi --upload up.gsi") == CommandResult {
+      stdout: table_of([
+        "NORTH-FIELD/0012,512385.678,5412345.678,-2.800,placed,,,,,7,2,3,4,5,,{day.lines()[6]}",
+        `"a,""b",512345.678,5412315.678,-2.800,placed,,,,,8,2,3,4,5,,`
+          + `"110006+a,""b 21....+20000000 22....+10000000 31....+00030000"`,
+      ]),
+    }
+
+    expect read_file("up.gsi")?.lines() == [
+      "*110001+NORTH-FIELD/0012 81..10+0000000512385678 82..10+0000005412345678 83..10-0000000000002800",
+      `*110002+a,"b 81..10+0000000512345678 82..10+0000005412315678 83..10-0000000000002800`,
+    ]
+  })
 }
