@@ -10,8 +10,8 @@ fn corner_at(point: Str, east: Int, north: Int = 0) -> List<Text> {
 }
 
 fn kept(messages: [Text]) -> List<Size> {
-  job = surveyed(messages)
-  without_check_shots(corners.from_shots(job.shots), List.filled_by(job.shots.size, at => at))
+  survey = surveyed(messages)
+  without_check_shots(corners.from_shots(survey.shots), List.filled_by(survey.shots.size, at => at))
 }
 
 fn kept_of(spots: [(Str, Int)]) -> List<Size> {

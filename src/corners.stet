@@ -149,12 +149,12 @@ pub fn Corner.warnings(self) -> List<Warning> {
 }
 
 // Of any two corners that have one number, at least one is marked as a repeat, and so is warned of.
-pub proof fn no_repeat_is_silent(job: Survey, i: Size, j: Size) {
-  require i < j < job.shots.size
-  require is_named(job.shots[i], job.shots[j].point.value)
-  require is_named(job.shots[j], job.shots[i].point.value)
+pub proof fn no_repeat_is_silent(survey: Survey, i: Size, j: Size) {
+  require i < j < survey.shots.size
+  require is_named(survey.shots[i], survey.shots[j].point.value)
+  require is_named(survey.shots[j], survey.shots[i].point.value)
 
-  claim if from_shots(job.shots) returns found {
+  claim if from_shots(survey.shots) returns found {
     found[i].repeats_line is not none or found[j].repeats_line is not none
   }
 }

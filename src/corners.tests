@@ -2,8 +2,8 @@ import ./streams { correction, shot, surveyed }
 
 // Gives 0 for a shot that repeats none.
 fn repeats(messages: [Text]) -> List<Int> {
-  job = surveyed(messages)
-  from_shots(job.shots).map(corner => corner.repeats_line else 0)
+  survey = surveyed(messages)
+  from_shots(survey.shots).map(corner => corner.repeats_line else 0)
 }
 
 test "only the very same text is a repeat" {

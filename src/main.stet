@@ -5,7 +5,7 @@ import ./outlines { Outlines }
 import ./references
 import ./report
 import ./selection { Selection }
-import ./survey { Break, Survey }
+import ./survey { Break, Survey, is_ignored }
 import ./upload
 
 // Decodes a surveying instrument's stream into a table of plot corners.
@@ -46,27 +46,27 @@ fn with_plain_line_endings(input: [u8]) -> List<u8> {
 fn read_survey(input: [u8]) -> Survey {
   claim if succeeds { Survey.read_line never failed _ }
 
-  var job = Survey.new(), has_refusal = false
+  var survey = Survey.new(), has_refusal = false
   contents = with_plain_line_endings(input)
   lines = contents.split('\n').list()
   for at, line in lines {
     invariant has_refusal or Survey.read_line never failed _
 
-    job.read_line(at + 1, line) catch e {
+    survey.read_line(at + 1, line) catch e {
       io.print_error("line {at + 1}: {e}")
       has_refusal = true
     }
   }
 
   // A message that has lost its last words can still look whole.
-  if lines.last() is some(unended) and not survey.is_ignored(unended) {
+  if lines.last() is some(unended) and not is_ignored(unended) {
     io.print_error("line {lines.size}: the line has no ending, so it may have been cut short")
     has_refusal = true
   }
 
   if has_refusal { fail Refused.bad_messages }
-  if job.shots.all(shot => shot.is_use()) { fail Refused.no_shots }
-  job
+  if survey.shots.all(shot => shot.is_use()) { fail Refused.no_shots }
+  survey
 }
 
 fn break_warning(step: Break) -> Warning {
@@ -106,7 +106,7 @@ fn warnings_for(found: [Corner], plots: Outlines, shown: Selection) -> List<Warn
   claim every repeat in found {
     point = repeat.shot.point.value
     if repeat.repeats_line is some(first)
-        and shown.job.shots.any(
+        and shown.survey.shots.any(
           row => row.point.value == point and not row.is_void and shown.has(row.source.line)
         ) {
       result.has(corners.repeat_warning(repeat.shot, first))
@@ -114,12 +114,12 @@ fn warnings_for(found: [Corner], plots: Outlines, shown: Selection) -> List<Warn
   }
 
   // Nor is any disagreement between two REFs.
-  claim every warning in references.disagreements(shown.job) { result.has(warning) }
+  claim every warning in references.disagreements(shown.survey) { result.has(warning) }
 
   others = found.flat_map(corner => corner.warnings())
     + plots.warnings
-    + references.disagreements(shown.job)
-  warnings_to_print(shown.job.breaks, others, shown)
+    + references.disagreements(shown.survey)
+  warnings_to_print(shown.survey.breaks, others, shown)
 }
 
 fn check_upload_target(path: Path) {
@@ -158,11 +158,11 @@ fn main() -> u8 {
     return cli.report(e)
   }
 
-  job = read_survey(io.reader_or_stdin(options.stream.path()).read_all()) catch e {
+  survey = read_survey(io.reader_or_stdin(options.stream.path()).read_all()) catch e {
     return io.report(exit_refused, "survey: {e}")
   }
 
-  shown = Selection(job, options.only) catch e { return io.report(exit_refused, "survey: {e}") }
+  shown = Selection(survey, options.only) catch e { return io.report(exit_refused, "survey: {e}") }
   if options.upload is some(target) {
     check_upload_target(target.path()) catch e {
       return match e {
@@ -173,8 +173,8 @@ fn main() -> u8 {
     }
   }
 
-  found = corners.from_shots(job.shots)
-  plots = outlines.follow(job.plot_markers, found)
+  found = corners.from_shots(survey.shots)
+  plots = outlines.follow(survey.plot_markers, found)
 
   // The warnings go first, so that they're seen even if the table's reader goes away.
   warnings = warnings_for(found, plots, shown)

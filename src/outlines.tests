@@ -3,8 +3,8 @@ import ./streams { begin, close, correction, reference, shot, station, surveyed 
 // Follows messages that start at line 3, after the instrument has been set up.
 fn followed(messages: List<Text>) -> (Text, Text) {
   setup: List<Text> = [station(0, 0), reference(0)]
-  job = surveyed(setup + messages)
-  outlines = follow(job.plot_markers, corners.from_shots(job.shots))
+  survey = surveyed(setup + messages)
+  outlines = follow(survey.plot_markers, corners.from_shots(survey.shots))
   members =
     outlines.members.map(member => member.map(m => "{m.plot}{m.ordinal} {m.state.name}") else "-")
   (members.join(", "), outlines.warnings.map(w => "{w.line}: {w.text}").join(", "))

@@ -23,20 +23,20 @@ fn disagreement(line: Size, earlier_line: Size) -> Warning {
   }
 }
 
-pub fn disagreements(job: Survey) -> List<Warning> {
+pub fn disagreements(survey: Survey) -> List<Warning> {
   claim every warning in result { warning.reach is :every_plot }
 
   var warnings = List<Warning>(), earlier_lines = Set<Size>()
   var last_shot: Size? = none, shots_seen = 0
-  for later in job.orientations {
+  for later in survey.orientations {
     for at in shots_seen..later.shots_before {
-      if not job.shots[at].is_void and not job.shots[at].is_use() { last_shot = at }
+      if not survey.shots[at].is_void and not survey.shots[at].is_use() { last_shot = at }
     }
 
     // The shot's direction may be this very REF's, or a FIXREF's, and then there's no earlier one.
     if last_shot is some(at)
-        and job.shots[at].settings.station == later.station
-        and job.shots[at].settings.reference is some(earlier)
+        and survey.shots[at].settings.station == later.station
+        and survey.shots[at].settings.reference is some(earlier)
         and earlier_lines.has(earlier.line)
         and disagree(earlier.value, later.reference.value, later.station.value) {
       warnings.push(disagreement(later.reference.line, earlier.line))

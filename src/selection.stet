@@ -3,10 +3,10 @@
 import ./corners { Warning }
 import ./survey { PlotMarker, Survey }
 
-pub type Selection { pub readonly job: read Survey, plot: Text?, points: Set<Text> }
+pub type Selection { pub readonly survey: read Survey, plot: Text?, points: Set<Text> }
   // `points` has the numbers on the chosen plot's rows that aren't void, and no others.
   claim if @plot is some(name) {
-    every point: Text { @points.has(point) == uses_number(name, @job, point) }
+    every point: Text { @points.has(point) == uses_number(name, @survey, point) }
   }
 
 pub data NoPlot { name: Text }
@@ -17,23 +17,25 @@ pub NoPlot is Shown {
 
 fn begins(marker: PlotMarker, plot: Str) -> Bool { marker.code is :begin(name) and name == plot }
 
-pub fn Selection.new(job: Survey, plot: Text?) -> Selection {
-  from job
+pub fn Selection.new(survey: Survey, plot: Text?) -> Selection {
+  from survey
 
   // A name is refused just when no BEGIN has its exact text.
   claim fails
-    == (plot is some(name) and every marker in job.plot_markers { marker.code != :begin(name) })
-  claim if succeeds { result.job == job and result.plot == plot }
+    == (plot is some(name) and every marker in survey.plot_markers { marker.code != :begin(name) })
+  claim if succeeds { result.survey == survey and result.plot == plot }
 
   var points = Set<Text>()
   if plot is some(name) {
-    if not job.plot_markers.any(marker => begins(marker, name)) { fail NoPlot { name } }
-    for shot in job.shots {
-      if not shot.is_void and has_line(name, job, shot.source.line) { points.add(shot.point.value) }
+    if not survey.plot_markers.any(marker => begins(marker, name)) { fail NoPlot { name } }
+    for shot in survey.shots {
+      if not shot.is_void and has_line(name, survey, shot.source.line) {
+        points.add(shot.point.value)
+      }
     }
   }
 
-  Selection { job, plot, points }
+  Selection { survey, plot, points }
 }
 
 // A BEGIN counts from its own line, and a CLOSE from the next, so both are lines of their plot.
@@ -53,27 +55,28 @@ spec fn is_line_of(plot: Text, markers: [PlotMarker], line: Size) -> Bool {
   }
 }
 
-spec fn uses_number(plot: Text, job: Survey, point: Text) -> Bool {
-  any shot in job.shots {
+spec fn uses_number(plot: Text, survey: Survey, point: Text) -> Bool {
+  any shot in survey.shots {
     shot.point.value == point
       and not shot.is_void
-      and is_line_of(plot, job.plot_markers, shot.source.line)
+      and is_line_of(plot, survey.plot_markers, shot.source.line)
   }
 }
 
-fn has_line(plot: Text, job: Survey, line: Size) -> Bool {
-  claim result == is_line_of(plot, job.plot_markers, line)
+fn has_line(plot: Text, survey: Survey, line: Size) -> Bool {
+  claim result == is_line_of(plot, survey.plot_markers, line)
 
-  markers = job.plot_markers
+  markers = survey.plot_markers
   passed = markers.partition_point(marker => has_taken_effect(marker, line))
   passed > 0 and begins(markers[passed - 1], plot)
 }
 
 pub fn Selection.has(self, line: Size) -> Bool {
-  claim result == if @plot is some(name) { is_line_of(name, @job.plot_markers, line) } else { true }
+  claim result
+    == if @plot is some(name) { is_line_of(name, @survey.plot_markers, line) } else { true }
 
   plot = @plot else return true
-  has_line(plot, @job, line)
+  has_line(plot, @survey, line)
 }
 
 pub fn Selection.shows(self, warning: Warning) -> Bool {
@@ -83,7 +86,7 @@ pub fn Selection.shows(self, warning: Warning) -> Bool {
     result
       == (warning.reach is :every_plot
         or warning.reach == :plot(name)
-        or (warning.reach is :plots_using(point) and uses_number(name, @job, point)))
+        or (warning.reach is :plots_using(point) and uses_number(name, @survey, point)))
   }
 
   @has(warning.line) or match warning.reach {

@@ -1,8 +1,8 @@
 import ./streams { begin, close, pole, shot, surveyed }
 
 fn lines_of(plot: Text?, messages: [Text]) -> List<Int> {
-  job = surveyed(messages)
-  shown = Selection(job, plot)
+  survey = surveyed(messages)
+  shown = Selection(survey, plot)
   List.filled_by(messages.size, at => at + 1).filter(line => shown.has(line))
 }
 

@@ -40,10 +40,10 @@ pub fn stream(messages: [Text]) -> Text {
 }
 
 pub fn surveyed(messages: [Text]) -> Survey {
-  var job = Survey.new()
+  var survey = Survey.new()
   text = stream(messages)
-  for at, line in text.lines() { job.read_line(at + 1, line) }
-  job
+  for at, line in text.lines() { survey.read_line(at + 1, line) }
+  survey
 }
 
 // Gives the named cells of each row of a table, joined by |.

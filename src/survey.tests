@@ -8,7 +8,7 @@ fn Survey.reference_lines(self) -> List<Int> { @shots.map(s => s.settings.refere
 fn Survey.pole_lines(self) -> List<Int> { @shots.map(s => s.settings.pole?.line else 0) }
 
 test "a pole height holds from its message on, even across a move" {
-  job = surveyed([
+  survey = surveyed([
     shot("1"),
     pole(2),
     shot("2"),
@@ -16,23 +16,23 @@ test "a pole height holds from its message on, even across a move" {
     station(0, 0),
     shot("4"),
   ])
-  expect job.pole_lines() == [0, 2, 4, 4]
+  expect survey.pole_lines() == [0, 2, 4, 4]
 }
 
 test "a change of units doesn't rescale what was already set" {
-  job = surveyed([
+  survey = surveyed([
     "41NNNN+UNITS 42....+M 43....+GON",
     "41NNNN+POLE 87....+00002000",
     "41NNNN+UNITS 42....+FT 43....+DEG",
     "11NNNN+1 21....+00000000 22....+09000000 31....+00100000",
   ])
-  expect job.shots[0].settings.pole?.value == 2
-  expect job.shots[0].reading?.distance == 30.48
+  expect survey.shots[0].settings.pole?.value == 2
+  expect survey.shots[0].reading?.distance == 30.48
 }
 
 test "a shot names the latest UNITS, even one that changes nothing" {
   feet = "41NNNN+UNITS 42....+FT 43....+DEG"
-  job = surveyed([
+  survey = surveyed([
     shot("1"),
     "41NNNN+UNITS 42....+M 43....+GON",
     shot("2"),
@@ -42,7 +42,7 @@ test "a shot names the latest UNITS, even one that changes nothing" {
     station(0, 0),
     shot("4"),
   ])
-  expect job.shots.map(s => s.settings.units?.line else 0) == [0, 2, 4, 6]
+  expect survey.shots.map(s => s.settings.units?.line else 0) == [0, 2, 4, 6]
 }
 
 test "shots after a move wait for a new direction" {
@@ -52,13 +52,13 @@ test "shots after a move wait for a new direction" {
 }
 
 test "a direction doesn't reach back to an earlier station" {
-  job = surveyed([shot("1"), station(0, 0), shot("2"), station(5, 5), shot("3"), reference(0)])
-  expect job.reference_lines() == [0, 0, 6]
+  survey = surveyed([shot("1"), station(0, 0), shot("2"), station(5, 5), shot("3"), reference(0)])
+  expect survey.reference_lines() == [0, 0, 6]
 }
 
 test "a second direction at a station is for the later shots" {
-  job = surveyed([station(0, 0), shot("1"), reference(0), shot("2"), reference(100), shot("3")])
-  expect job.reference_lines() == [3, 3, 5]
+  survey = surveyed([station(0, 0), shot("1"), reference(0), shot("2"), reference(100), shot("3")])
+  expect survey.reference_lines() == [3, 3, 5]
 }
 
 test "a reference has to give a direction" {
@@ -112,34 +112,34 @@ test "blank lines and comments count as lines, and say nothing" {
 }
 
 test "space around a line is passed over" {
-  job = surveyed([" \t", "  # indented", "\t{shot("1")} "])
-  expect job.shots.map(s => s.source.text) == [numbered(3, shot("1"))]
+  survey = surveyed([" \t", "  # indented", "\t{shot("1")} "])
+  expect survey.shots.map(s => s.source.text) == [numbered(3, shot("1"))]
 }
 
 test "only a # makes a comment" {
   for byte in 33..=126 {
-    var job = Survey.new(), is_refused = false
-    job.read_line(1, concat([[u8(byte)], " noise"])) catch _ { is_refused = true }
+    var survey = Survey.new(), is_refused = false
+    survey.read_line(1, concat([[u8(byte)], " noise"])) catch _ { is_refused = true }
     expect is_refused == (byte != '#')
   }
 }
 
 test "a pole correction covers both its ends, and leaves the pole in force alone" {
   before: List<Text> = [pole(2), shot("A"), shot("B"), pole(3), shot("C"), shot("D")]
-  job = surveyed(before + [correction("FIXPOLE", 3, 5, metres(87, 1)), shot("E")])
-  expect job.pole_lines() == [1, 7, 7, 4, 4]
+  survey = surveyed(before + [correction("FIXPOLE", 3, 5, metres(87, 1)), shot("E")])
+  expect survey.pole_lines() == [1, 7, 7, 4, 4]
 }
 
 test "where two corrections overlap, the later one holds and both are listed" {
-  job = surveyed([
+  survey = surveyed([
     shot("A"),
     shot("B"),
     shot("C"),
     correction("FIXPOLE", 1, 2, metres(87, 1)),
     correction("FIXPOLE", 2, 3, metres(87, 2)),
   ])
-  expect job.pole_lines() == [4, 5, 5]
-  expect job.shots[1].correction_lines == [4, 5]
+  expect survey.pole_lines() == [4, 5, 5]
+  expect survey.shots[1].correction_lines == [4, 5]
 }
 
 test "a correction can supply the direction that was forgotten at an earlier station" {
@@ -152,7 +152,7 @@ test "a correction can supply the direction that was forgotten at an earlier sta
 }
 
 test "a correction replaces a shot's direction, and leaves the one in force alone" {
-  job = surveyed([
+  survey = surveyed([
     station(0, 0),
     reference(0),
     shot("A"),
@@ -162,8 +162,8 @@ test "a correction replaces a shot's direction, and leaves the one in force alon
   ])
   north = Reference { circle: 0, target: :bearing(0) }
   east = Reference { circle: units.full_turn / 2, target: :bearing(units.full_turn / 4) }
-  expect job.shots.map(s => s.settings.reference?.value) == [north, east, north]
-  expect job.reference_lines() == [2, 5, 2]
+  expect survey.shots.map(s => s.settings.reference?.value) == [north, east, north]
+  expect survey.reference_lines() == [2, 5, 2]
 }
 
 test "no later message brings a void shot back" {
@@ -178,13 +178,13 @@ test "no later message brings a void shot back" {
 }
 
 test "a shot can be renamed or struck out" {
-  job = surveyed([
+  survey = surveyed([
     shot("7"),
     shot("7"),
     correction("RENAME", 1, rest: "11....+007"),
     correction("VOID", 2),
   ])
-  expect job.shots.map(s => "{s.point.value} {s.is_void}") == ["007 false", "7 true"]
+  expect survey.shots.map(s => "{s.point.value} {s.is_void}") == ["007 false", "7 true"]
 }
 
 test "a correction whose cover is in doubt is refused" {
@@ -205,8 +205,8 @@ test "a correction whose cover is in doubt is refused" {
 
 test "a correction reaches across the step from 9999 to 0" {
   shots = [9998, 9999, 0, 1].map(number => numbered(number, shot("{number}")))
-  job = surveyed(shots + [numbered(2, correction("VOID", 9999, 0))])
-  expect job.shots.map(s => s.is_void) == [false, true, true, false]
+  survey = surveyed(shots + [numbered(2, correction("VOID", 9999, 0))])
+  expect survey.shots.map(s => s.is_void) == [false, true, true, false]
 }
 
 test "a correction for today's shot never lands on yesterday's" {
@@ -267,9 +267,9 @@ test "a correction of any kind reaches past a drop only if that's from 9999" (
 test "FIXPOLE and FIXREF pass over a USE, and can't end at one" {
   (code, rest) = each(("FIXPOLE", metres(87, 1)), ("FIXREF", "{gon(21, 0)} {gon(44, 100)}"))
   before: List<Text> = [station(0, 0), shot("A"), use("A"), shot("B")]
-  job = surveyed(before + [correction(code, 2, 4, rest)])
-  expect job.shots.map(s => s.correction_lines.size) == [1, 0, 1]
-  expect job.shots[1] == surveyed(before).shots[1]
+  survey = surveyed(before + [correction(code, 2, 4, rest)])
+  expect survey.shots.map(s => s.correction_lines.size) == [1, 0, 1]
+  expect survey.shots[1] == surveyed(before).shots[1]
 
   (first, last) = each((2, 3), (3, 3), (3, 4))
   expect surveyed(before + [correction(code, first, last, rest)]) fails Refusal.ends_at_use(3)

@@ -51,8 +51,8 @@ spec fn has_no_number_twice(wanted: [Stake]) -> Bool {
 }
 
 // The instrument is never given two positions for one number.
-pub proof fn no_number_is_uploaded_twice(job: Survey) {
-  claim has_no_number_twice(stakes(corners.from_shots(job.shots)))
+pub proof fn no_number_is_uploaded_twice(survey: Survey) {
+  claim has_no_number_twice(stakes(corners.from_shots(survey.shots)))
 }
 
 // Whoever looks a number up is sent to the corner that had it first.
