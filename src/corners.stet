@@ -16,14 +16,14 @@ pub type Reach = no_other | plots_using(point: Text) | plot(Text) | every_plot
 // Something that the team should look at, though the output is still written.
 pub data Warning { line: Size, text: Text, reach: Reach = :no_other }
 
-pub spec fn is_named(shot: Shot, point: Str) -> Bool {
+pub spec fn has_point_number(shot: Shot, point: Str) -> Bool {
   not shot.is_void and shot.reading is not none and shot.point.value == point
 }
 
 // Whether this shot has the number, and none got it earlier.
 spec fn holds(shot: Shot, point: Str, shots: [Shot]) -> Bool {
-  is_named(shot, point) and every other in shots {
-    not is_named(other, point) or shot.point.line <= other.point.line
+  has_point_number(shot, point) and every other in shots {
+    not has_point_number(other, point) or shot.point.line <= other.point.line
   }
 }
 
@@ -32,7 +32,7 @@ spec fn holds(shot: Shot, point: Str, shots: [Shot]) -> Bool {
 fn find_holders(shots: [Shot]) -> Map<Text, Size> {
   claim every point, at in result { at < shots.size and holds(shots[at], point, shots) }
   claim every shot in shots {
-    not is_named(shot, shot.point.value) or result.has(shot.point.value)
+    not has_point_number(shot, shot.point.value) or result.has(shot.point.value)
   }
 
   var holders = Map<Text, Size>()
@@ -89,14 +89,14 @@ pub fn from_shots(shots: [Shot]) -> List<Corner> {
   // It's marked as a repeat exactly when another had its number first.
   claim every i, shot in shots {
     (result[i].repeats_line is not none)
-      == (is_named(shot, shot.point.value)
+      == (has_point_number(shot, shot.point.value)
         and shots.any(
-          other => is_named(other, shot.point.value) and other.point.line < shot.point.line
+          other => has_point_number(other, shot.point.value) and other.point.line < shot.point.line
         ))
   }
 
   claim every i, shot in shots {
-    result[i].is_number_held == shots.any(other => is_named(other, shot.point.value))
+    result[i].is_number_held == shots.any(other => has_point_number(other, shot.point.value))
   }
 
   // A USE shares the corner that holds its number, and no other.
@@ -114,7 +114,7 @@ pub fn from_shots(shots: [Shot]) -> List<Corner> {
   claim every corner in result {
     point = corner.shot.point.value
     if corner.shot.reading is none and corner.placement is :unplaced(_) {
-      not shots.any(other => is_named(other, point)) or any holder in shots {
+      not shots.any(other => has_point_number(other, point)) or any holder in shots {
         holds(holder, point, shots) and placing.place(holder) is :unplaced(_)
       }
     }
@@ -151,8 +151,8 @@ pub fn Corner.warnings(self) -> List<Warning> {
 // Of any two corners that have one number, at least one is marked as a repeat, and so is warned of.
 pub proof fn no_repeat_is_silent(survey: Survey, i: Size, j: Size) {
   require i < j < survey.shots.size
-  require is_named(survey.shots[i], survey.shots[j].point.value)
-  require is_named(survey.shots[j], survey.shots[i].point.value)
+  require has_point_number(survey.shots[i], survey.shots[j].point.value)
+  require has_point_number(survey.shots[j], survey.shots[i].point.value)
 
   claim if from_shots(survey.shots) returns found {
     found[i].repeats_line is not none or found[j].repeats_line is not none

@@ -163,16 +163,16 @@ fn read_shot(block: Block, in_force: Units?) -> Message {
   :shot(read_name(block, point_word), reading, read_optional_length(block, pole_word, in_force))
 }
 
-fn read_message_number(block: Block, index: Index) -> MessageNumber {
+fn read_correction_end(block: Block, index: Index) -> MessageNumber {
   MessageNumber.of(block.integer(index)) else fail MessageError.not_a_message_number(index)
 }
 
 const span_words: List<Index> = [first_argument_word, second_argument_word]
 
 fn read_correction(block: Block, change: Change) -> Message {
-  first = read_message_number(block, first_argument_word)
+  first = read_correction_end(block, first_argument_word)
   last = if block.has(second_argument_word) {
-    read_message_number(block, second_argument_word)
+    read_correction_end(block, second_argument_word)
   } else {
     first
   }

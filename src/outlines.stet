@@ -284,7 +284,7 @@ pub proof fn no_corner_is_silently_lost(markers: [PlotMarker], shots: [Shot], i:
   require i < markers.size and markers[i].code is :begin(_)
   require markers[i].shots_before <= at < outline_end(markers, i, shots.size) <= shots.size
   require shots[at].reading is not none
-  require shots.any(holder => corners.is_named(holder, shots[at].point.value))
+  require shots.any(holder => corners.has_point_number(holder, shots[at].point.value))
 
   claim if corners.from_shots(shots) returns found and follow(markers, found) returns plots {
     plots.warnings.any(warning => warning.line == shots[at].source.line)

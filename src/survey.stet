@@ -282,7 +282,8 @@ spec fn named_age(number: Int, source: Source) -> Int {
   (source.serial.number - number).floor_mod(10_000)
 }
 
-spec fn is_named(shot: Shot, source: Source, number: Int) -> Bool {
+// Whether a correction in `source` that gives this message number means this shot.
+spec fn is_referred_to(shot: Shot, source: Source, number: Int) -> Bool {
   is_in_job_of(shot, source) and age(shot, source) == named_age(number, source)
 }
 
@@ -325,7 +326,7 @@ spec fn is_corrected(before: Shot, after: Shot, line: Size, change: Change) -> B
 // Whether `number` names the shot at `at`, and leaves no doubt.
 spec fn is_end(shots: [Shot], at: Int, source: Source, number: Int) -> Bool {
   0 <= at < shots.size
-    and is_named(shots[at], source, number)
+    and is_referred_to(shots[at], source, number)
     and (at == 0 or shots[at - 1].source.serial.number != number)
     and (at + 1 == shots.size or shots[at + 1].source.serial != shots[at].source.serial)
 }
@@ -383,8 +384,8 @@ fn Survey.correct(edit self, source: Source, correction: Correction) {
 
   // Both ends are shots of the round that it counts back to, and it reaches nothing beyond them.
   claim if succeeds {
-    (old @shots).any(shot => is_named(shot, source, correction.first))
-      and (old @shots).any(shot => is_named(shot, source, correction.last))
+    (old @shots).any(shot => is_referred_to(shot, source, correction.first))
+      and (old @shots).any(shot => is_referred_to(shot, source, correction.last))
   }
 
   claim every i, before in old @shots {

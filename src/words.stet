@@ -51,7 +51,7 @@ fn read_word(text: Str, width: Size) -> Word? {
   }
 }
 
-fn read_message_number(first_word: Str) -> MessageNumber? {
+fn read_own_number(first_word: Str) -> MessageNumber? {
   MessageNumber.of(try first_word[2..6].parse_digits(10))
 }
 
@@ -68,7 +68,7 @@ pub fn read_block(line: Str) -> Block {
   }
 
   first = texts.first() else fail WordError.no_message_number
-  number = read_message_number(first) else fail WordError.no_message_number
+  number = read_own_number(first) else fail WordError.no_message_number
   Block { number, width, words }
 }
 
