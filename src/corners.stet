@@ -45,32 +45,29 @@ fn find_holders(shots: [Shot]) -> Map<Text, Size> {
   holders
 }
 
-fn shared_from(holder: Shot) -> Placement {
-  :placed(position) = placing.place(holder) else return :unplaced(:holder_place)
-  :shared(position, holder.point.line)
+// Places a USE, given the shot that holds its number.
+fn shared_from(holder: read Shot?) -> Placement {
+  shot = holder else return :unplaced(:holder)
+  some(:placed(position)) = placing.place(shot) else return :unplaced(:holder_place)
+  :shared(position, shot.point.line)
+}
+
+fn repeated_line(shot: Shot, holder: read Shot?) -> Size? {
+  if shot.is_void or shot.is_use() { return none }
+  first_line = try holder?.point.line
+  if first_line < shot.point.line { first_line } else { none }
 }
 
 fn corner_for(shot: Shot, shots: [Shot], holders: Map<Text, Size>) -> Corner {
   from shot
 
-  holder_at = holders.get(shot.point.value)
-  var corner = Corner {
+  holder: read Shot? = if holders.get(shot.point.value) is some(at) { shots[at] } else { none }
+  Corner {
     shot,
-    placement: placing.place(shot),
-    repeats_line: none,
-    is_number_held: holder_at is not none,
+    placement: placing.place(shot) else shared_from(holder),
+    repeats_line: repeated_line(shot, holder),
+    is_number_held: holder is not none,
   }
-
-  if not shot.is_void and holder_at is some(at) {
-    holder = shots[at]
-    if shot.is_use() {
-      corner.placement = shared_from(holder)
-    } else if holder.point.line < shot.point.line {
-      corner.repeats_line = holder.point.line
-    }
-  }
-
-  corner
 }
 
 pub fn from_shots(shots: [Shot]) -> List<Corner> {
@@ -115,7 +112,7 @@ pub fn from_shots(shots: [Shot]) -> List<Corner> {
     point = corner.shot.point.value
     if corner.shot.reading is none and corner.placement is :unplaced(_) {
       not shots.any(other => has_point_number(other, point)) or any holder in shots {
-        holds(holder, point, shots) and placing.place(holder) is :unplaced(_)
+        holds(holder, point, shots) and placing.place(holder) is some(:unplaced(_))
       }
     }
   }

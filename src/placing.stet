@@ -50,19 +50,20 @@ fn ground_height(station: Station, pole: Length?, rise: F64) -> Coordinate? {
   coordinate((try station.height) + (try station.instrument_height) - (try pole), rise)
 }
 
-// By itself a USE is unplaced, since it takes another shot to place it.
-pub fn place(shot: Shot) -> Placement {
-  claim (result is :placed(_))
+// Gives none for a USE that isn't void, since that depends on the corner that holds its number.
+pub fn place(shot: Shot) -> Placement? {
+  claim (result is none) == (shot.reading is none and not shot.is_void)
+  claim (result is some(:placed(_)))
     == (shot.settings.station is not none
       and shot.settings.reference is not none
       and shot.reading is some(measured)
       and measured.distance != 0
       and not shot.is_void)
-  claim (result is :void) == shot.is_void
-  claim result is not :shared(_, _)
+  claim (result is some(:void)) == shot.is_void
+  claim result is not some(:shared(_, _))
 
   // A height that wasn't given is never taken for zero.
-  claim if result is :placed(position) {
+  claim if result is some(:placed(position)) {
     (position.height is not none)
       == (shot.settings.station?.value.height is not none
         and shot.settings.station?.value.instrument_height is not none
@@ -70,7 +71,7 @@ pub fn place(shot: Shot) -> Placement {
   }
 
   if shot.is_void { return :void }
-  reading = shot.reading else return :unplaced(:holder)
+  reading = try shot.reading
   station = shot.settings.station?.value else return :unplaced(:station)
   reference = shot.settings.reference?.value else return :unplaced(:reference)
   if reading.distance == 0 { return :unplaced(:distance) }

@@ -1,6 +1,6 @@
-import ./streams { gon, metres, pole, reference, shot, station, surveyed }
+import ./streams { gon, metres, pole, reference, shot, station, surveyed, use }
 
-fn placed(messages: [Text]) -> Placement { place(surveyed(messages).shots[0]) }
+fn placed(messages: [Text]) -> Placement? { place(surveyed(messages).shots[0]) }
 
 fn at(east: Coordinate, north: Coordinate, height: Coordinate? = none) -> Placement {
   :placed(Position { east, north, height })
@@ -33,6 +33,10 @@ test "a shot that can't be placed says what it lacks" {
   expect placed([shot("1")]) == :unplaced(:station)
   expect placed([station(0, 0), shot("1")]) == :unplaced(:reference)
   expect placed([station(0, 0), reference(0), shot("1", distance: 0)]) == :unplaced(:distance)
+}
+
+test "a USE isn't judged by itself" {
+  expect placed([station(0, 0), reference(0), use("1")]) is none
 }
 
 test "half a millimetre goes to the even one" {
