@@ -2,6 +2,7 @@
 
 import ./placing { Placement }
 import ./survey { Shot, Survey }
+import ./warnings { Warning }
 
 pub data Corner {
   shot: read Shot,
@@ -9,12 +10,6 @@ pub data Corner {
   repeats_line: Size?,   // where another corner got this point number first
   is_number_held: Bool,  // by this corner or any other
 }
-
-// Which plots a warning bears on, besides the one on whose line it's printed.
-pub type Reach = no_other | plots_using(point: Text) | plot(Text) | every_plot
-
-// Something that the team should look at, though the output is still written.
-pub data Warning { line: Size, text: Text, reach: Reach = :no_other }
 
 pub spec fn has_point_number(shot: Shot, point: Str) -> Bool {
   not shot.is_void and shot.reading is not none and shot.point.value == point

@@ -1,12 +1,12 @@
 import cli
 import io
-import ./corners { Corner, Warning }
-import ./outlines { Outlines }
-import ./references
+import ./corners
+import ./outlines
 import ./report
 import ./selection { Selection }
-import ./survey { Break, Survey, is_ignored }
+import ./survey { Survey, is_ignored }
 import ./upload
+import ./warnings
 
 // Decodes a surveying instrument's stream into a table of plot corners.
 data Options {
@@ -69,59 +69,6 @@ fn read_survey(input: [u8]) -> Survey {
   survey
 }
 
-fn break_warning(step: Break) -> Warning {
-  advice = "check for lost or resent lines, or a new job"
-  Warning {
-    line: step.line,
-    text: "message {step.number} follows message {step.previous}: {advice}",
-  }
-}
-
-// Every break is shown, wherever it is, since a lost line may have been the chosen plot's station
-// or a correction to it.
-fn warnings_to_print(
-  breaks: [Break],
-  take others: List<Warning>,
-  shown: Selection,
-) -> List<Warning> {
-  // No break is hidden, and nor is any warning of the chosen plot.
-  claim every step in breaks { result.has(break_warning(step)) }
-  claim every warning in old others {
-    if shown.shows(warning) { result.has(warning) }
-  }
-
-  // The rest of the day's are left out.
-  claim every warning in result {
-    shown.shows(warning) or breaks.any(step => break_warning(step) == warning)
-  }
-
-  others.retain(warning => shown.shows(warning))
-  var warnings = breaks.map(break_warning) + others
-  warnings.sort_by(warning => warning.line)  // It's stable, so a break stays first on its line.
-  warnings
-}
-
-fn warnings_for(found: [Corner], plots: Outlines, shown: Selection) -> List<Warning> {
-  // A repeat of a number that the plot uses is never hidden, wherever it was shot.
-  claim every repeat in found {
-    point = repeat.shot.point.value
-    if repeat.repeats_line is some(first)
-        and shown.survey.shots.any(
-          row => row.point.value == point and not row.is_void and shown.has(row.source.line)
-        ) {
-      result.has(corners.repeat_warning(repeat.shot, first))
-    }
-  }
-
-  // Nor is any disagreement between two REFs.
-  claim every warning in references.disagreements(shown.survey) { result.has(warning) }
-
-  others = found.flat_map(corner => corner.warnings())
-    + plots.warnings
-    + references.disagreements(shown.survey)
-  warnings_to_print(shown.survey.breaks, others, shown)
-}
-
 fn check_upload_target(path: Path) {
   if io.stat(path)?.kind is not some(:file) { return }
   if io.is_same_file(path, "/dev/stdout") { fail Refused.onto_table }
@@ -177,8 +124,8 @@ fn main() -> u8 {
   plots = outlines.follow(survey.plot_markers, found)
 
   // The warnings go first, so that they're seen even if the table's reader goes away.
-  warnings = warnings_for(found, plots, shown)
-  for warning in warnings { io.print_error("line {warning.line}: {warning.text}") }
+  printed = warnings.to_print(survey, found, plots, shown)
+  for warning in printed { io.print_error("line {warning.line}: {warning.text}") }
 
   if options.upload is some(target) {
     io.save_or_print(target.path(), add => add(upload.encode(upload.stakes(found)))) catch e {
@@ -196,5 +143,5 @@ fn main() -> u8 {
     return io.report(exit_output_lost, "survey: the table is incomplete: {e}")
   }
 
-  if warnings.is_empty() { 0 } else { exit_with_warnings }
+  if printed.is_empty() { 0 } else { exit_with_warnings }
 }

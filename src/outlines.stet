@@ -1,9 +1,10 @@
 // Groups the corners into plots, by the BEGIN and CLOSE codes around them.
 
 import ./boundaries
-import ./corners { Corner, Warning }
+import ./corners { Corner }
 import ./polygons { Point }
 import ./survey { PlotMarker, Shot }
+import ./warnings { Warning }
 
 // An incomplete outline was closed, but its corners don't give the plot's shape. Nor do those of a
 // crossed one, whose boundary crosses or touches itself.

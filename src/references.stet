@@ -1,10 +1,10 @@
 // Finds each REF that disagrees with the direction that the shot before it was given.
 
-import ./corners { Warning }
 import ./messages { Reference, Station }
 import ./placing { zero_bearing }
 import ./survey { Survey }
 import ./units { full_turn }
+import ./warnings { Warning }
 
 const tolerance = full_turn / 8000  // 0.05 gon
 

@@ -1,13 +1,15 @@
 // Picks out the lines and warnings to show: the whole day's, or just one plot's.
 
-import ./corners { Warning }
 import ./survey { PlotMarker, Survey }
+import ./warnings { Warning }
 
-pub type Selection { pub readonly survey: read Survey, plot: Text?, points: Set<Text> }
+pub type Selection { survey: read Survey, plot: Text?, points: Set<Text> }
   // `points` has the numbers on the chosen plot's rows that aren't void, and no others.
   claim if @plot is some(name) {
     every point: Text { @points.has(point) == uses_number(name, @survey, point) }
   }
+
+pub spec fn Selection.is_from(self, survey: Survey) -> Bool { @survey == survey }
 
 pub data NoPlot { name: Text }
 
@@ -23,7 +25,7 @@ pub fn Selection.new(survey: Survey, plot: Text?) -> Selection {
   // A name is refused just when no BEGIN has its exact text.
   claim fails
     == (plot is some(name) and every marker in survey.plot_markers { marker.code != :begin(name) })
-  claim if succeeds { result.survey == survey and result.plot == plot }
+  claim if succeeds { result.is_from(survey) and result.plot == plot }
 
   var points = Set<Text>()
   if plot is some(name) {
@@ -89,10 +91,12 @@ pub fn Selection.shows(self, warning: Warning) -> Bool {
         or (warning.reach is :plots_using(point) and uses_number(name, @survey, point)))
   }
 
-  @has(warning.line) or match warning.reach {
+  reaches_plot = match warning.reach {
     :no_other => false
     :plots_using(point) => @points.has(point)
     :plot(name) => @plot == name
     :every_plot => true
   }
+
+  reaches_plot or @has(warning.line)
 }
