@@ -1,6 +1,8 @@
 // Follows the stream, and keeps each shot with the settings that were in force for it. Coordinates
 // are worked out afterwards, since a later message can still change a shot's settings.
 
+part survey/numbering
+
 import ./messages { Change, Correction, Message, PlotCode, Reading, Reference, Station }
 import ./units { Length, Metres, Units }
 import ./words { MessageNumber, message_numbers }
@@ -20,27 +22,6 @@ fn Settings.setup(self) -> Size { @station?.line else 0 }
 
 spec fn has_no_stale_direction(settings: Settings) -> Bool {
   if settings.reference is some(reference) { settings.setup() < reference.line } else { true }
-}
-
-const last_number = message_numbers - 1
-
-fn is_break(previous: MessageNumber, number: MessageNumber) -> Bool {
-  if previous == last_number { number > 1 } else { number != previous + 1 }
-}
-
-// A message whose number doesn't run on from that of the message before.
-pub data Break { line: Size, previous: MessageNumber, number: MessageNumber }
-
-// Message numbers start again in a new job, and after 9999. The round counts how often they have in
-// this job.
-pub data Serial { job: Int = 0, round: Int = 0, number: MessageNumber = 0 }
-
-pub Serial is Ordered
-
-fn Serial.followed_by(self, number: MessageNumber) -> Serial {
-  if number >= @number { return Serial { ..self, number } }
-  if @number == last_number { return Serial { ..self, round: @round + 1, number } }
-  Serial { job: @job + 1, number }
 }
 
 fn Serial.back_to(self, number: MessageNumber) -> Serial {
@@ -483,17 +464,6 @@ spec fn is_applied(before: Survey, after: Survey, source: Source, message: Messa
   }
 }
 
-// The first message may have any number. Each later one should have the next, though 0 may be
-// skipped.
-spec fn has_noted_break(before: Survey, after: Survey, line: Size, number: MessageNumber) -> Bool {
-  previous = before.serial.number
-  if before.line == 0 or number == (previous + 1) % 10_000 or (previous == 9999 and number == 1) {
-    after.breaks == before.breaks
-  } else {
-    after.breaks == before.breaks + [Break { line, previous, number }]
-  }
-}
-
 fn Survey.apply(edit self, source: Source, message: Message) {
   require source.line > @settings.setup(), source.line > @line, source.serial >= @serial
   proved require source.serial.round >= 0
@@ -519,13 +489,8 @@ fn Survey.apply(edit self, source: Source, message: Message) {
     @settings.station == old @settings.station
   }
 
+  @count(source)
   line = source.line
-  if @line > 0 and is_break(@serial.number, source.serial.number) {
-    @breaks.push(Break { line, previous: @serial.number, number: source.serial.number })
-  }
-
-  @serial = source.serial
-  @line = line
   match message {
     :units(value) => @settings.units = Sourced { value, line }
     :station(value) => @move_to(Sourced { value, line })
@@ -539,18 +504,6 @@ fn Survey.apply(edit self, source: Source, message: Message) {
       @record(source, point, reading)
     }
   }
-}
-
-// A drop from any number but 9999 begins a job. Otherwise, `after` is the first serial from
-// `before` on that has this number.
-spec fn is_next(before: Serial, after: Serial, number: Int) -> Bool {
-  after.number == number
-    and if number < before.number < 9999 {
-      after.job == before.job + 1 and after.round == 0
-    } else {
-      after.job == before.job
-        and 0 <= (after.round - before.round) * 10_000 + after.number - before.number < 10_000
-    }
 }
 
 pub fn is_ignored(line: [u8]) -> Bool { line.trim().is_empty() or line.trim().starts_with("#") }
