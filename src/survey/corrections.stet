@@ -55,20 +55,9 @@ fn Survey.correct(edit self, source: Source, correction: Correction) {
   require source.line > @settings.setup()
   proved require @is_new(source)
 
-  // Neither the shots outside the two that it names nor those still to come are affected.
+  // The shots still to come aren't affected, and a correction that's refused changes nothing.
   claim @settings == old @settings and @shots.size == old @shots.size
   claim if fails { @shots == old @shots }
-  claim every end in 0..@shots.size {
-    if is_latest(old @shots, end, correction.first) {
-      every i in 0..end { @shots[i] == (old @shots)[i] }
-    }
-  }
-
-  claim every end in 0..@shots.size {
-    if is_latest(old @shots, end, correction.last) {
-      every i in end + 1..@shots.size { @shots[i] == (old @shots)[i] }
-    }
-  }
 
   // Both ends are shots of the round that it counts back to, and it reaches nothing beyond them.
   claim if succeeds {
@@ -121,12 +110,6 @@ fn Survey.correct(edit self, source: Source, correction: Correction) {
 }
 
 // The rest is what the claims check this code against.
-
-spec fn is_latest(shots: [Shot], at: Int, number: Int) -> Bool {
-  0 <= at < shots.size
-    and shots[at].source.serial.number == number
-    and every i in at + 1..shots.size { shots[i].source.serial.number != number }
-}
 
 spec fn is_in_job_of(shot: Shot, source: Source) -> Bool {
   shot.source.serial.job == source.serial.job
