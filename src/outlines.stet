@@ -1,14 +1,12 @@
 // Groups the corners into plots, by the BEGIN and CLOSE codes around them.
 
+part outlines/verdicts, outlines/left_out
+
 import ./boundaries
 import ./corners { Corner }
 import ./polygons { Point }
 import ./survey { PlotMarker, Shot }
 import ./warnings { Warning }
-
-// An incomplete outline was closed, but its corners don't give the plot's shape. Nor do those of a
-// crossed one, whose boundary crosses or touches itself.
-pub type State = closed | crossed | incomplete | open
 
 // A corner's place in an outline. Corners are counted from 1.
 pub data Member { plot: Text, ordinal: Int, state: State }
@@ -30,141 +28,27 @@ pub data Outlines {
 
 type Beginning { plot: Text, line: Size, first_shot: Size }
 
-const fewest_corners = 3
-
 fn Outlines.warn(edit self, line: Size, take text: Text) { @warnings.push(Warning { line, text }) }
 
-spec fn are_three_corners(a: Corner, b: Corner, c: Corner) -> Bool {
-  a.placement is not :void
-    and b.placement is not :void
-    and c.placement is not :void
-    and a.shot.point.value != b.shot.point.value
-    and a.shot.point.value != c.shot.point.value
-    and b.shot.point.value != c.shot.point.value
-}
+// Gives their indexes. A void shot isn't a corner.
+fn corners_between(found: [Corner], start: Size, end: Size) -> List<Size> {
+  claim start >= end or end <= found.size
+  claim every at in result { start <= at < end and found[at].placement is not :void }
+  claim every at in start..end { found[at].placement is :void or result.has(at) }
 
-// Leaving out those that are void, these shots are all placed, and have three different numbers.
-spec fn gives_shape(found: [Corner], start: Int, end: Int) -> Bool {
-  0 <= start
-    and end <= found.size
-    and every at in start..end { found[at].placement is :placed(_) | :shared(_, _) | :void }
-    and any a in start..end {
-      any b in start..end {
-        any c in start..end { are_three_corners(found[a], found[b], found[c]) }
-      }
-    }
-}
-
-// Whether this shot lies between a BEGIN of the plot and its CLOSE, among shots that give a shape.
-spec fn is_enclosed(markers: [PlotMarker], found: [Corner], at: Int, plot: Str) -> Bool {
-  any i in 1..markers.size {
-    (start, end) = (markers[i - 1].shots_before, markers[i].shots_before)
-    markers[i - 1].code is :begin(name)
-      and name == plot
-      and markers[i].code is :close
-      and start <= at < end
-      and gives_shape(found, start, end)
-  }
-}
-
-spec fn closes_only_shapes(members: [Member?], markers: [PlotMarker], found: [Corner]) -> Bool {
-  every at, member in members {
-    if member is some(known) and known.state is :closed {
-      is_enclosed(markers, found, at, known.plot)
-    }
-  }
-}
-
-spec fn is_simple_if_closed(outline: Outline, found: [Corner]) -> Bool {
-  outline.state is not :closed
-    or (boundaries.ring(found, outline.boundary) returns _
-      and polygons.has_no_clash(boundaries.ring(found, outline.boundary)))
-}
-
-// A corner that's shot again counts once.
-fn has_enough_corners(found: [Corner], indexes: [Size]) -> Bool {
-  proved require every at in indexes { at < found.size }
-
-  claim if result and every at in indexes { found[at].placement is not :void } {
-    any a in indexes {
-      any b in indexes {
-        any c in indexes { are_three_corners(found[a], found[b], found[c]) }
-      }
-    }
-  }
-
-  var points = List<Str>()
-  for at in indexes {
-    invariant points.size < 3 and (points.size < 2 or points[0] != points[1])
-    invariant every point in points { indexes.any(i => found[i].shot.point.value == point) }
-
-    points.push_unique(found[at].shot.point.value)
-    if points.size == fewest_corners { return true }
-  }
-
-  false
-}
-
-// Whether this shot's number is still held, though the outline from `start` to `end` has lost it.
-spec fn is_left_out(corner: Corner, found: [Corner], start: Int, end: Int) -> Bool {
-  corner.shot.reading is not none and corner.is_number_held and every at in start..end {
-    found.get(at) is some(row)
-      and (row.shot.is_void or row.shot.point.value != corner.shot.point.value)
-  }
-}
-
-spec fn warns_of_losses(warnings: [Warning], found: [Corner], start: Int, end: Int) -> Bool {
-  every at in start..end {
-    if found.get(at) is some(corner) and is_left_out(corner, found, start, end) {
-      warnings.any(warning => warning.line == corner.shot.source.line)
-    }
-  }
-}
-
-// The index after the last shot of the outline that `markers[i]` begins.
-spec fn outline_end(markers: [PlotMarker], i: Int, shot_count: Int) -> Int {
-  markers.get(i + 1)?.shots_before else shot_count
-}
-
-// Whether losses are warned of in every outline that's begun by one of the first `count` markers.
-spec fn warns_of_all_losses(
-  warnings: [Warning],
-  markers: [PlotMarker],
-  found: [Corner],
-  count: Int,
-) -> Bool {
-  every i in 0..count {
-    if markers.get(i) is some(marker) and marker.code is :begin(_) {
-      warns_of_losses(warnings, found, marker.shots_before, outline_end(markers, i, found.size))
-    }
-  }
-}
-
-// A VOID takes a corner out of its outline even if the stone is shot again elsewhere, and the
-// plot's area is then wrong.
-fn left_out_warnings(found: [Corner], begun: Beginning, end: Size) -> List<Warning> {
-  claim warns_of_losses(result, found, begun.first_shot, end)
-
-  rows = found[begun.first_shot..end]
-  struck = rows.filter(row => row.shot.is_void and not row.shot.is_use() and row.is_number_held)
-  if struck.is_empty() { return [] }
-
-  var kept = Set<Text>()
-  for at, row in rows {
-    invariant every point in kept {
-      any i in begun.first_shot..begun.first_shot + at {
-        not found[i].shot.is_void and found[i].shot.point.value == point
-      }
+  var indexes = List<Size>()
+  for at in start..end {
+    invariant at == start or at <= found.size
+    invariant every i in indexes {
+      start <= i < at and i < end and found[i].placement is not :void
     }
 
-    if not row.shot.is_void { kept.add(row.shot.point.value) }
+    invariant every i in start..at { found[i].placement is :void or indexes.has(i) }
+
+    if found[at].placement is not :void { indexes.push(at) }
   }
 
-  why = "this shot is void, but another has its number"
-  struck.filter(row => not kept.has(row.shot.point.value)).map(row => Warning {
-    line: row.shot.source.line,
-    text: "point {row.shot.point.value} is left out of plot {begun.plot}: {why}",
-  })
+  indexes
 }
 
 fn Outlines.add(edit self, found: [Corner], begun: Beginning, end: Size, is_closed: Bool) {
@@ -183,34 +67,12 @@ fn Outlines.add(edit self, found: [Corner], begun: Beginning, end: Size, is_clos
     }
   }
 
-  var indexes = List<Size>()
-  for at in begun.first_shot..end {
-    invariant at == begun.first_shot or at <= found.size
-    invariant every i in indexes {
-      begun.first_shot <= i < at and i < end and found[i].placement is not :void
-    }
-
-    invariant every i in begun.first_shot..at { found[i].placement is :void or indexes.has(i) }
-
-    if found[at].placement is not :void { indexes.push(at) }
-  }
-
+  indexes = corners_between(found, begun.first_shot, end)
   boundary = boundaries.without_check_shots(found, indexes)
-  var state = State.incomplete
-  if not is_closed {
-    state = :open
-    @warn(begun.line, "plot {begun.plot} is never closed")
-  } else if not has_enough_corners(found, indexes) {
-    @warn(begun.line, "plot {begun.plot} has fewer than {fewest_corners} corners")
-  } else if indexes.any(at => found[at].placement is :unplaced(_)) {
-    @warn(begun.line, "plot {begun.plot} has an unplaced corner")
-  } else if not polygons.is_simple(boundaries.ring(found, boundary)) {
-    state = :crossed
-    @warn(begun.line, "plot {begun.plot} crosses or touches itself")
-  } else {
-    state = :closed
-  }
+  verdict = judge(found, indexes, boundary, is_closed)
+  if verdict.complaint is some(complaint) { @warn(begun.line, "plot {begun.plot} {complaint}") }
 
+  state = verdict.state
   @warnings += left_out_warnings(found, begun, end)
   for before, at in indexes {
     @members[at] = Member { plot: begun.plot, ordinal: before + 1, state }
@@ -277,20 +139,4 @@ pub fn follow(markers: [PlotMarker], found: [Corner]) -> Outlines {
   }
 
   outlines
-}
-
-// If a stone was shot for a plot, and some corner still holds its number, then either the outline
-// still has that number or the shot is warned of.
-pub proof fn no_corner_is_silently_lost(markers: [PlotMarker], shots: [Shot], i: Size, at: Size) {
-  require i < markers.size and markers[i].code is :begin(_)
-  require markers[i].shots_before <= at < outline_end(markers, i, shots.size) <= shots.size
-  require shots[at].reading is not none
-  require shots.any(holder => corners.has_point_number(holder, shots[at].point.value))
-
-  claim if corners.from_shots(shots) returns found and follow(markers, found) returns plots {
-    plots.warnings.any(warning => warning.line == shots[at].source.line)
-      or any kept in markers[i].shots_before..outline_end(markers, i, shots.size) {
-        not shots[kept].is_void and shots[kept].point.value == shots[at].point.value
-      }
-  }
 }
