@@ -12,11 +12,13 @@ import ./warnings { Warning }
 pub data Member { plot: Text, ordinal: Int, state: State }
 
 // `line` is its BEGIN's, and `boundary` has indexes of corners.
-pub data Outline { plot: Text, line: Size, state: State, boundary: List<Size> }
+pub data Outline { plot: Text, line: Size, verdict: Verdict, boundary: List<Size> }
+
+pub fn Outline.state(self) -> State { @verdict.state }
 
 // Gives the ring to measure, if the outline has one.
 pub fn Outline.shape(self, found: [Corner]) -> List<Point>? {
-  if @state is :closed { boundaries.ring(found, @boundary) } else { none }
+  if @state() is :closed { boundaries.ring(found, @boundary) } else { none }
 }
 
 // `members` has an item for each corner, and `register` for each BEGIN.
@@ -26,24 +28,40 @@ pub data Outlines {
   warnings: List<Warning> = [],
 }
 
-type Beginning { plot: Text, line: Size, first_shot: Size }
+// The shots `start..end`, which run from a BEGIN to the next CLOSE or BEGIN, or the stream's end.
+data Span { plot: Str, line: Size, start: Size, end: Size, has_close: Bool }
 
-fn Outlines.warn(edit self, line: Size, take text: Text) { @warnings.push(Warning { line, text }) }
+// Gives none if this marker is a CLOSE.
+fn span_from(markers: [PlotMarker], at: Size, shot_count: Size) -> Span? {
+  marker = markers[at]
+  :begin(plot) = marker.code else return none
+  next = markers.get(at + 1)
+  Span {
+    plot,
+    line: marker.line,
+    start: marker.shots_before,
+    end: next?.shots_before else shot_count,
+    has_close: next?.code is some(:close),
+  }
+}
 
 // Gives their indexes. A void shot isn't a corner.
-fn corners_between(found: [Corner], start: Size, end: Size) -> List<Size> {
-  claim start >= end or end <= found.size
-  claim every at in result { start <= at < end and found[at].placement is not :void }
-  claim every at in start..end { found[at].placement is :void or result.has(at) }
+fn corners_in(found: [Corner], span: Span) -> List<Size> {
+  claim span.start >= span.end or span.end <= found.size
+  claim every at in result {
+    span.start <= at < span.end and found[at].placement is not :void
+  }
+
+  claim every at in span.start..span.end { found[at].placement is :void or result.has(at) }
 
   var indexes = List<Size>()
-  for at in start..end {
-    invariant at == start or at <= found.size
+  for at in span.start..span.end {
+    invariant at == span.start or at <= found.size
     invariant every i in indexes {
-      start <= i < at and i < end and found[i].placement is not :void
+      span.start <= i < at and i < span.end and found[i].placement is not :void
     }
 
-    invariant every i in start..at { found[i].placement is :void or indexes.has(i) }
+    invariant every i in span.start..at { found[i].placement is :void or indexes.has(i) }
 
     if found[at].placement is not :void { indexes.push(at) }
   }
@@ -51,43 +69,78 @@ fn corners_between(found: [Corner], start: Size, end: Size) -> List<Size> {
   indexes
 }
 
-fn Outlines.add(edit self, found: [Corner], begun: Beginning, end: Size, is_closed: Bool) {
+fn Outlines.add(edit self, found: [Corner], span: Span) {
   claim @register.size == old @register.size + 1
     and @register[..old @register.size] == old @register
   claim @register.last() is some(outline) and is_simple_if_closed(outline, found)
-  claim every warning in old @warnings { @warnings.has(warning) }
-  claim warns_of_losses(@warnings, found, begun.first_shot, end)
   claim @members.size == old @members.size
   claim every at, member in @members {
     if member != (old @members)[at] and member is some(known) and known.state is :closed {
-      is_closed
-        and known.plot == begun.plot
-        and begun.first_shot <= at < end
-        and gives_shape(found, begun.first_shot, end)
+      span.has_close
+        and known.plot == span.plot
+        and span.start <= at < span.end
+        and gives_shape(found, span.start, span.end)
     }
   }
 
-  indexes = corners_between(found, begun.first_shot, end)
+  indexes = corners_in(found, span)
   boundary = boundaries.without_check_shots(found, indexes)
-  verdict = judge(found, indexes, boundary, is_closed)
-  if verdict.complaint is some(complaint) { @warn(begun.line, "plot {begun.plot} {complaint}") }
-
-  state = verdict.state
-  @warnings += left_out_warnings(found, begun, end)
+  verdict = judge(found, indexes, boundary, span.has_close)
   for before, at in indexes {
-    @members[at] = Member { plot: begun.plot, ordinal: before + 1, state }
+    @members[at] = Member { plot: span.plot, ordinal: before + 1, state: verdict.state }
   }
 
-  @register.push(Outline { plot: begun.plot, line: begun.line, state, boundary })
+  @register.push(Outline { plot: span.plot, line: span.line, verdict, boundary })
 }
 
-// The plot before it may have been closed too soon.
-fn stray_close_warning(line: Size, earlier: [Outline]) -> Warning {
-  Warning {
-    line,
-    text: "there's no open plot to close",
-    reach: if earlier.last() is some(outline) { :plot(outline.plot) } else { :no_other },
+fn repeated_name_warnings(register: [Outline]) -> List<Warning> {
+  var warnings = List<Warning>(), first_lines = Map<Text, Size>()
+  for outline in register {
+    first = first_lines.get_or_insert(outline.plot, outline.line)
+    if first == outline.line { continue }
+    text = "plot {outline.plot} repeats the name from line {first}"
+    warnings.push(Warning { line: outline.line, text })
   }
+
+  warnings
+}
+
+fn verdict_warnings(register: [Outline]) -> List<Warning> {
+  register.filter_map(outline => {
+    complaint = try outline.verdict.complaint
+    Warning { line: outline.line, text: "plot {outline.plot} {complaint}" }
+  })
+}
+
+// Each bears on the plot before it, which may have been closed too soon.
+fn stray_close_warnings(markers: [PlotMarker]) -> List<Warning> {
+  var warnings = List<Warning>(), last_plot: Str? = none
+  for at, marker in markers {
+    if marker.code is :begin(plot) {
+      last_plot = plot
+    } else if at == 0 or markers[at - 1].code is :close {
+      warnings.push(Warning {
+        line: marker.line,
+        text: "there's no open plot to close",
+        reach: if last_plot is some(plot) { :plot(plot) } else { :no_other },
+      })
+    }
+  }
+
+  warnings
+}
+
+fn stray_use_warnings(found: [Corner], members: [Member?]) -> List<Warning> {
+  var warnings = List<Warning>()
+  for at, corner in found {
+    shot = corner.shot
+    if shot.is_use() and not shot.is_void and members[at] is none {
+      text = "point {shot.point.value} is used outside any outline"
+      warnings.push(Warning { line: shot.source.line, text })
+    }
+  }
+
+  warnings
 }
 
 pub fn follow(markers: [PlotMarker], found: [Corner]) -> Outlines {
@@ -101,42 +154,15 @@ pub fn follow(markers: [PlotMarker], found: [Corner]) -> Outlines {
   claim warns_of_all_losses(result.warnings, markers, found, markers.size)
 
   var outlines = Outlines { members: List.filled(found.size, none) }
-  var current: Beginning? = none, first_lines = Map<Text, Size>()
-  for at, marker in markers {
-    invariant if current is some(begun) {
-      at > 0
-        and markers[at - 1].code == :begin(begun.plot)
-        and markers[at - 1].shots_before == begun.first_shot
-    }
-
-    invariant if current is none { at == 0 or markers[at - 1].code is :close }
-    invariant warns_of_all_losses(outlines.warnings, markers, found, at - 1)
-
-    if current.take() is some(begun) {
-      outlines.add(found, begun, marker.shots_before, is_closed: marker.code is :close)
-    } else if marker.code is :close {
-      outlines.warnings.push(stray_close_warning(marker.line, outlines.register))
-    }
-
-    if marker.code is :begin(plot) {
-      current = Beginning { plot, line: marker.line, first_shot: marker.shots_before }
-      first = first_lines.get_or_insert(plot, marker.line)
-      if first != marker.line {
-        outlines.warn(marker.line, "plot {plot} repeats the name from line {first}")
-      }
-    }
+  for at in 0..markers.size {
+    if span_from(markers, at, found.size) is some(span) { outlines.add(found, span) }
   }
 
-  if current is some(begun) { outlines.add(found, begun, found.size, is_closed: false) }
-
-  for at, corner in found {
-    invariant warns_of_all_losses(outlines.warnings, markers, found, markers.size)
-
-    shot = corner.shot
-    if shot.is_use() and not shot.is_void and outlines.members[at] is none {
-      outlines.warn(shot.source.line, "point {shot.point.value} is used outside any outline")
-    }
-  }
-
+  // Two warnings about one BEGIN are printed in this order.
+  outlines.warnings = repeated_name_warnings(outlines.register)
+    + verdict_warnings(outlines.register)
+    + stray_close_warnings(markers)
+    + stray_use_warnings(found, outlines.members)
+    + left_out_warnings(markers, found)
   outlines
 }

@@ -7,7 +7,8 @@ fn followed(messages: List<Text>) -> (Text, Text) {
   outlines = follow(survey.plot_markers, corners.from_shots(survey.shots))
   members =
     outlines.members.map(member => member.map(m => "{m.plot}{m.ordinal} {m.state.name}") else "-")
-  (members.join(", "), outlines.warnings.map(w => "{w.line}: {w.text}").join(", "))
+  as_printed = outlines.warnings.sorted_by(w => w.line)
+  (members.join(", "), as_printed.map(w => "{w.line}: {w.text}").join(", "))
 }
 
 test "the shots between the codes are a plot's corners, even across a move" {

@@ -109,7 +109,9 @@ fn with_places(units: i128, places: Int) -> Text {
 fn register_row(outline: Outline, found: [Corner]) -> List<Text> {
   // Only a closed outline has an area, a perimeter or sides.
   claim result.size == 7
-  claim if outline.state is not :closed { result[2] == "" and result[3] == "" and result[5] == "" }
+  claim if outline.state() is not :closed {
+    result[2] == "" and result[3] == "" and result[5] == ""
+  }
 
   var area = "", perimeter = "", sides = ""
   if outline.shape(found) is some(ring) {
@@ -120,7 +122,7 @@ fn register_row(outline: Outline, found: [Corner]) -> List<Text> {
   }
 
   points = outline.boundary.map(at => found[at].shot.point.value).join(" ")
-  [outline.plot, outline.state.name, area, perimeter, points, sides, "{outline.line}"]
+  [outline.plot, outline.state().name, area, perimeter, points, sides, "{outline.line}"]
 }
 
 const register_header = "plot,outline,area,perimeter,points,sides,line\n"

@@ -4,17 +4,17 @@ part of outlines
 
 // A VOID takes a corner out of its outline even if the stone is shot again elsewhere, and the
 // plot's area is then wrong.
-fn left_out_warnings(found: [Corner], begun: Beginning, end: Size) -> List<Warning> {
-  claim warns_of_losses(result, found, begun.first_shot, end)
+fn left_out_of(span: Span, found: [Corner]) -> List<Warning> {
+  claim warns_of_losses(result, found, span.start, span.end)
 
-  rows = found[begun.first_shot..end]
+  rows = found[span.start..span.end]
   struck = rows.filter(row => row.shot.is_void and not row.shot.is_use() and row.is_number_held)
   if struck.is_empty() { return [] }
 
   var kept = Set<Text>()
   for at, row in rows {
     invariant every point in kept {
-      any i in begun.first_shot..begun.first_shot + at {
+      any i in span.start..span.start + at {
         not found[i].shot.is_void and found[i].shot.point.value == point
       }
     }
@@ -25,8 +25,21 @@ fn left_out_warnings(found: [Corner], begun: Beginning, end: Size) -> List<Warni
   why = "this shot is void, but another has its number"
   struck.filter(row => not kept.has(row.shot.point.value)).map(row => Warning {
     line: row.shot.source.line,
-    text: "point {row.shot.point.value} is left out of plot {begun.plot}: {why}",
+    text: "point {row.shot.point.value} is left out of plot {span.plot}: {why}",
   })
+}
+
+fn left_out_warnings(markers: [PlotMarker], found: [Corner]) -> List<Warning> {
+  claim warns_of_all_losses(result, markers, found, markers.size)
+
+  var warnings = List<Warning>()
+  for at in 0..markers.size {
+    invariant warns_of_all_losses(warnings, markers, found, at)
+
+    if span_from(markers, at, found.size) is some(span) { warnings += left_out_of(span, found) }
+  }
+
+  warnings
 }
 
 // The rest is what the claims check this code against.

@@ -95,7 +95,7 @@ spec fn closes_only_shapes(members: [Member?], markers: [PlotMarker], found: [Co
 }
 
 spec fn is_simple_if_closed(outline: Outline, found: [Corner]) -> Bool {
-  outline.state is not :closed
+  outline.state() is not :closed
     or (boundaries.ring(found, outline.boundary) returns _
       and polygons.has_no_clash(boundaries.ring(found, outline.boundary)))
 }
