@@ -7,7 +7,7 @@ import ./placing { Placement }
 import ./polygons
 import ./selection { Selection }
 
-type Column =
+type TableColumn =
   | point
   | east
   | north
@@ -36,7 +36,7 @@ fn or_blank<T: Shown>(value: T?) -> Text {
   if value is some(known) { "{known}" } else { "" }
 }
 
-fn cell(corner: Corner, member: Member?, column: Column) -> Text {
+fn table_cell(corner: Corner, member: Member?, column: TableColumn) -> Text {
   shot = corner.shot
   position = corner.placement.position()
   match column {
@@ -62,10 +62,10 @@ fn cell(corner: Corner, member: Member?, column: Column) -> Text {
 }
 
 fn corner_row(corner: Corner, member: Member?) -> List<Text> {
-  Column.all.map(column => cell(corner, member, column))
+  TableColumn.all.map(column => table_cell(corner, member, column))
 }
 
-fn column_names() -> List<Text> { Column.all.map(column => Text(column.name)) }
+fn table_header() -> List<Text> { TableColumn.all.map(column => Text(column.name)) }
 
 spec fn csv_line(row: [Text]) -> [u8] { csv.format_row(row, row.size, ',') + "\n" }
 
@@ -86,12 +86,12 @@ spec fn table_rows(found: [Corner], members: [Member?], shown: Selection, count:
 // Cells aren't escaped for spreadsheets, since that would change a point number such as 007.
 pub fn corner_table(found: [Corner], members: [Member?], shown: Selection) -> Text {
   // Every chosen line has its row, in order, and the choice has no say in what a row holds.
-  claim result == csv_line(column_names()) + table_rows(found, members, shown, found.size)
+  claim result == csv_line(table_header()) + table_rows(found, members, shown, found.size)
 
   var text = ""
-  csv.add_exact_row(edit text, column_names(), ',', :lf)
+  csv.add_exact_row(edit text, table_header(), ',', :lf)
   for at, corner in found {
-    invariant text == csv_line(column_names()) + table_rows(found, members, shown, at)
+    invariant text == csv_line(table_header()) + table_rows(found, members, shown, at)
 
     if not shown.has(corner.shot.source.line) { continue }
     csv.add_exact_row(edit text, corner_row(corner, members[at]), ',', :lf)
@@ -106,26 +106,50 @@ fn with_places(units: i128, places: Int) -> Text {
   "{units / one}.{Int(units % one).zero_pad(places)}"
 }
 
-fn register_row(outline: Outline, found: [Corner]) -> List<Text> {
-  // Only a closed outline has an area, a perimeter or sides.
-  claim result.size == 7
-  claim if outline.state() is not :closed {
-    result[2] == "" and result[3] == "" and result[5] == ""
-  }
+type RegisterColumn = plot | outline | area | perimeter | points | sides | line
 
-  var area = "", perimeter = "", sides = ""
-  if outline.shape(found) is some(ring) {
-    lengths = polygons.side_lengths(ring)
-    area = with_places(polygons.area(ring), 2)
-    perimeter = with_places(lengths.sum(), 3)
-    sides = lengths.map(length => with_places(length, 3)).join(" ")
-  }
+// The cells that stay blank unless an outline has a shape to measure.
+data Measures { area: Text = "", perimeter: Text = "", sides: Text = "" }
 
-  points = outline.boundary.map(at => found[at].shot.point.value).join(" ")
-  [outline.plot, outline.state().name, area, perimeter, points, sides, "{outline.line}"]
+fn measure(outline: Outline, found: [Corner]) -> Measures {
+  ring = outline.shape(found) else return Measures {}
+  lengths = polygons.side_lengths(ring)
+  Measures {
+    area: with_places(polygons.area(ring), 2),
+    perimeter: with_places(lengths.sum(), 3),
+    sides: lengths.map(length => with_places(length, 3)).join(" "),
+  }
 }
 
-const register_header = "plot,outline,area,perimeter,points,sides,line\n"
+fn register_cell(
+  outline: Outline,
+  found: [Corner],
+  measures: Measures,
+  column: RegisterColumn,
+) -> Text {
+  match column {
+    :plot => outline.plot
+    :outline => outline.state().name
+    :area => measures.area
+    :perimeter => measures.perimeter
+    :points => outline.boundary.map(at => found[at].shot.point.value).join(" ")
+    :sides => measures.sides
+    :line => "{outline.line}"
+  }
+}
+
+fn register_row(outline: Outline, found: [Corner]) -> List<Text> {
+  // Only a closed outline has an area, a perimeter or sides.
+  claim result.size == RegisterColumn.all.size
+  claim every at, column in RegisterColumn.all {
+    if outline.state() is not :closed and column is :area | :perimeter | :sides { result[at] == "" }
+  }
+
+  measures = measure(outline, found)
+  RegisterColumn.all.map(column => register_cell(outline, found, measures, column))
+}
+
+fn register_header() -> List<Text> { RegisterColumn.all.map(column => Text(column.name)) }
 
 spec fn register_rows(found: [Corner], register: [Outline], shown: Selection) -> [u8] {
   last = register.last() else return []
@@ -135,11 +159,12 @@ spec fn register_rows(found: [Corner], register: [Outline], shown: Selection) ->
 
 pub fn plot_register(found: [Corner], register: [Outline], shown: Selection) -> Text {
   // Every chosen BEGIN has its row, in the same way as in the table.
-  claim result == register_header + register_rows(found, register, shown)
+  claim result == csv_line(register_header()) + register_rows(found, register, shown)
 
-  var text = Text(register_header)
+  var text = ""
+  csv.add_exact_row(edit text, register_header(), ',', :lf)
   for at, outline in register {
-    invariant text == register_header + register_rows(found, register[..at], shown)
+    invariant text == csv_line(register_header()) + register_rows(found, register[..at], shown)
 
     if not shown.has(outline.line) { continue }
     csv.add_exact_row(edit text, register_row(outline, found), ',', :lf)
