@@ -22,11 +22,7 @@ pub fn Outline.shape(self, found: [Corner]) -> List<Point>? {
 }
 
 // `members` has an item for each corner, and `register` for each BEGIN.
-pub data Outlines {
-  members: List<Member?>,
-  register: List<Outline> = [],
-  warnings: List<Warning> = [],
-}
+pub data Outlines { members: List<Member?>, register: List<Outline> = [] }
 
 // The shots `start..end`, which run from a BEGIN to the next CLOSE or BEGIN, or the stream's end.
 data Span { plot: Str, line: Size, start: Size, end: Size, has_close: Bool }
@@ -93,6 +89,21 @@ fn Outlines.add(edit self, found: [Corner], span: Span) {
   @register.push(Outline { plot: span.plot, line: span.line, verdict, boundary })
 }
 
+pub fn follow(markers: [PlotMarker], found: [Corner]) -> Outlines {
+  // Every closed outline has three different point numbers, and all its corners are placed.
+  claim closes_only_shapes(result.members, markers, found)
+
+  // Its boundary never crosses or touches itself.
+  claim every outline in result.register { is_simple_if_closed(outline, found) }
+
+  var outlines = Outlines { members: List.filled(found.size, none) }
+  for at in 0..markers.size {
+    if span_from(markers, at, found.size) is some(span) { outlines.add(found, span) }
+  }
+
+  outlines
+}
+
 fn repeated_name_warnings(register: [Outline]) -> List<Warning> {
   var warnings = List<Warning>(), first_lines = Map<Text, Size>()
   for outline in register {
@@ -143,26 +154,14 @@ fn stray_use_warnings(found: [Corner], members: [Member?]) -> List<Warning> {
   warnings
 }
 
-pub fn follow(markers: [PlotMarker], found: [Corner]) -> Outlines {
-  // Every closed outline has three different point numbers, and all its corners are placed.
-  claim closes_only_shapes(result.members, markers, found)
-
-  // Its boundary never crosses or touches itself.
-  claim every outline in result.register { is_simple_if_closed(outline, found) }
-
+pub fn Outlines.warnings(self, markers: [PlotMarker], found: [Corner]) -> List<Warning> {
   // Whatever an outline has lost to a VOID is warned of.
-  claim warns_of_all_losses(result.warnings, markers, found, markers.size)
-
-  var outlines = Outlines { members: List.filled(found.size, none) }
-  for at in 0..markers.size {
-    if span_from(markers, at, found.size) is some(span) { outlines.add(found, span) }
-  }
+  claim warns_of_all_losses(result, markers, found, markers.size)
 
   // Two warnings about one BEGIN are printed in this order.
-  outlines.warnings = repeated_name_warnings(outlines.register)
-    + verdict_warnings(outlines.register)
+  repeated_name_warnings(@register)
+    + verdict_warnings(@register)
     + stray_close_warnings(markers)
-    + stray_use_warnings(found, outlines.members)
+    + stray_use_warnings(found, @members)
     + left_out_warnings(markers, found)
-  outlines
 }

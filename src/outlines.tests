@@ -4,10 +4,11 @@ import ./streams { begin, close, correction, reference, shot, station, surveyed 
 fn followed(messages: List<Text>) -> (Text, Text) {
   setup: List<Text> = [station(0, 0), reference(0)]
   survey = surveyed(setup + messages)
-  outlines = follow(survey.plot_markers, corners.from_shots(survey.shots))
+  found = corners.from_shots(survey.shots)
+  outlines = follow(survey.plot_markers, found)
   members =
     outlines.members.map(member => member.map(m => "{m.plot}{m.ordinal} {m.state.name}") else "-")
-  as_printed = outlines.warnings.sorted_by(w => w.line)
+  as_printed = outlines.warnings(survey.plot_markers, found).sorted_by(w => w.line)
   (members.join(", "), as_printed.map(w => "{w.line}: {w.text}").join(", "))
 }
 

@@ -63,7 +63,7 @@ pub fn to_print(
   // The sort is stable, so this is also the order of the warnings on one line.
   all = survey.breaks.map(break_warning)
     + found.flat_map(corner => corner.warnings())
-    + plots.warnings
+    + plots.warnings(survey.plot_markers, found)
     + references.disagreements(survey)
   shown_in_line_order(all, shown)
 }

@@ -87,8 +87,10 @@ pub proof fn no_corner_is_silently_lost(markers: [PlotMarker], shots: [Shot], i:
   require shots[at].reading is not none
   require shots.any(holder => corners.has_point_number(holder, shots[at].point.value))
 
-  claim if corners.from_shots(shots) returns found and follow(markers, found) returns plots {
-    plots.warnings.any(warning => warning.line == shots[at].source.line)
+  claim if corners.from_shots(shots) returns found
+      and follow(markers, found) returns plots
+      and plots.warnings(markers, found) returns given {
+    given.any(warning => warning.line == shots[at].source.line)
       or any kept in markers[i].shots_before..outline_end(markers, i, shots.size) {
         not shots[kept].is_void and shots[kept].point.value == shots[at].point.value
       }
