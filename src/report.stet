@@ -108,32 +108,28 @@ fn with_places(units: i128, places: Int) -> Text {
 
 type RegisterColumn = plot | outline | area | perimeter | points | sides | line
 
-// The cells that stay blank unless an outline has a shape to measure.
-data Measures { area: Text = "", perimeter: Text = "", sides: Text = "" }
+// In hundredths of a square metre, and in millimetres.
+data Measures { area: i128, sides: List<i128> }
 
-fn measure(outline: Outline, found: [Corner]) -> Measures {
-  ring = outline.shape(found) else return Measures {}
-  lengths = polygons.side_lengths(ring)
-  Measures {
-    area: with_places(polygons.area(ring), 2),
-    perimeter: with_places(lengths.sum(), 3),
-    sides: lengths.map(length => with_places(length, 3)).join(" "),
-  }
+fn measure(outline: Outline, found: [Corner]) -> Measures? {
+  ring = try outline.shape(found)
+  Measures { area: polygons.area(ring), sides: polygons.side_lengths(ring) }
 }
 
+// Gives none for a cell that's left blank.
 fn register_cell(
   outline: Outline,
   found: [Corner],
-  measures: Measures,
+  measures: Measures?,
   column: RegisterColumn,
-) -> Text {
+) -> Text? {
   match column {
     :plot => outline.plot
     :outline => outline.state().name
-    :area => measures.area
-    :perimeter => measures.perimeter
-    :points => outline.boundary.map(at => found[at].shot.point.value).join(" ")
-    :sides => measures.sides
+    :area => with_places((try measures).area, 2)
+    :perimeter => with_places((try measures).sides.sum(), 3)
+    :points => outline.boundary.map(at => found[at].shot.point.value[..]).join(" ")
+    :sides => (try measures).sides.map(length => with_places(length, 3)).join(" ")
     :line => "{outline.line}"
   }
 }
@@ -146,7 +142,7 @@ fn register_row(outline: Outline, found: [Corner]) -> List<Text> {
   }
 
   measures = measure(outline, found)
-  RegisterColumn.all.map(column => register_cell(outline, found, measures, column))
+  RegisterColumn.all.map(column => register_cell(outline, found, measures, column) else "")
 }
 
 fn register_header() -> List<Text> { RegisterColumn.all.map(column => Text(column.name)) }
