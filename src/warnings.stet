@@ -65,5 +65,9 @@ pub fn to_print(
     + found.flat_map(corner => corner.warnings())
     + plots.warnings(survey.plot_markers, found)
     + references.disagreements(survey)
+  prove every repeat in found {
+    if repeat.repeats_line is some(first) { all.has(corners.repeat_warning(repeat.shot, first)) }
+  }
+
   shown_in_line_order(all, shown)
 }
