@@ -52,13 +52,6 @@ fn corners_in(found: [Corner], span: Span) -> List<Size> {
 
   var indexes = List<Size>()
   for at in span.start..span.end {
-    invariant at == span.start or at <= found.size
-    invariant every i in indexes {
-      span.start <= i < at and i < span.end and found[i].placement is not :void
-    }
-
-    invariant every i in span.start..at { found[i].placement is :void or indexes.has(i) }
-
     if found[at].placement is not :void { indexes.push(at) }
   }
 

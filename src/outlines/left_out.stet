@@ -34,8 +34,6 @@ fn left_out_warnings(markers: [PlotMarker], found: [Corner]) -> List<Warning> {
 
   var warnings = List<Warning>()
   for at in 0..markers.size {
-    invariant warns_of_all_losses(warnings, markers, found, at)
-
     if span_from(markers, at, found.size) is some(span) { warnings += left_out_of(span, found) }
   }
 

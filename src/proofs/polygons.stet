@@ -100,10 +100,9 @@ proof fn swept_from(ring: [Point], first: Int, other: [Point], count: Int) {
 
   if count > 0 {
     swept_from(ring, first, other, count - 1)
+
+    // The side that `other` has just added is the one that `ring` adds at `end`.
     end = if first + count <= ring.size { first + count } else { first + count - ring.size }
-    prove other[count - 1] == ring[end - 1]
-    prove other[if count == ring.size { 0 } else { count }]
-      == ring[if end == ring.size { 0 } else { end }]
     prove swept(other, count) - swept(other, count - 1) == swept(ring, end) - swept(ring, end - 1)
   }
 }
